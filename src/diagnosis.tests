@@ -1,0 +1,68 @@
+const fine = Observed { status: :exited(0) }
+const fine_at_end = Observed { status: :exited(0), was_given_end_of_input: true }
+const failed = Observed { status: :exited(3) }
+const failed_at_end = Observed { status: :exited(4), was_given_end_of_input: true }
+const piped = Observed { status: :killed(13), output: :cut_while_sending }
+
+test "a reader may leave early, however many stages that ends" {
+  expect diagnose([piped, piped, fine]) == [:reader_left, :reader_left, :succeeded]
+  expect exit_code([piped, piped, fine]) == 0
+}
+
+test "a failure travels both ways from the middle" {
+  stages = [piped, piped, failed, fine_at_end, failed_at_end, failed_at_end]
+  expect diagnose(stages)
+    == [:lost_reader(2), :lost_reader(2), :blamed, :passed_on(2), :choked(2), :choked(2)]
+  expect exit_code(stages) == 3
+}
+
+test "failures with nothing between them are separate, and the earliest comes first" {
+  stages = [Observed { ..failed, ended_at: 2s }, Observed { status: :exited(5), ended_at: 1s }]
+  expect diagnose(stages) == [:blamed, :blamed]
+  expect causes(stages, diagnose(stages)) == [1, 0]
+  expect exit_code(stages) == 5
+}
+
+expect causes([failed, failed], [:blamed, :blamed]) == [0, 1]
+expect diagnose([]) == []
+
+// The input was complete, or the stage between had stopped reading.
+expect diagnose([fine, failed_at_end]) == [:succeeded, :blamed]
+expect diagnose([failed, fine, failed_at_end]) == [:blamed, :succeeded, :blamed]
+
+test "no pipe explains a missing command or a kill from outside" {
+  status = each(Status.exited(127), Status.killed(9), Status.exited(137))
+  expect diagnose([failed, Observed { ..failed_at_end, status }]) == [:blamed, :blamed]
+  expect diagnose([Observed { ..piped, status, said_broken_pipe: true }, failed])
+    == [:blamed, :blamed]
+}
+
+test "cut-off input can explain a crash" {
+  expect diagnose([failed, Observed { ..failed_at_end, status: :killed(11) }])
+    == [:blamed, :choked(0)]
+}
+
+test "a stage that catches the broken pipe is excused only if it says so" {
+  silent = Observed { status: :exited(1), output: :cut_while_sending }
+  expect diagnose([Observed { ..silent, said_broken_pipe: true }, fine])[0] == :reader_left
+  expect diagnose([silent, fine])[0] == :blamed
+  expect diagnose([silent, piped, fine])[0] == :blamed
+}
+
+test "a silent stage is tied to its reader's failure only if it was still sending" {
+  expect diagnose([Observed { ..failed, output: :cut_while_sending }, failed])[0] == :lost_reader(1)
+  expect diagnose([Observed { ..failed, output: :cut_while_idle }, failed])[0] == :blamed
+}
+
+test "some other broken pipe isn't blamed if the reader succeeded, but fails the run" {
+  stray = Observed { status: :killed(13) }
+  expect diagnose([stray, fine_at_end]) == [:stray_broken_pipe, :passed_on(0)]
+  expect exit_code([stray, fine_at_end]) == 141
+  expect diagnose([stray, failed_at_end]) == [:blamed, :choked(0)]
+  expect exit_code([stray, fine, Observed { ..failed, ended_at: 1s }]) == 3
+}
+
+test "an interruption doesn't hide an earlier failure" {
+  stopped = Observed { status: :killed(15), was_interrupted: true }
+  expect diagnose([piped, stopped, failed]) == [:lost_reader(1), :interrupted, :blamed]
+}
