@@ -70,10 +70,79 @@ fn judge_by_cut_off_input(stage: Observed, verdict: Verdict, cause: Int) -> Verd
   verdict
 }
 
+spec fn died_of_broken_pipe(stage: Observed) -> Bool { stage.status is :killed(13) | :exited(141) }
+
+spec fn showed_broken_pipe(stage: Observed) -> Bool {
+  stage.output != :never_cut and (died_of_broken_pipe(stage) or stage.said_broken_pipe)
+}
+
+// Whether the observed events bear out the verdict on the stage `at`.
+spec fn is_borne_out(stages: [Observed], verdicts: [Verdict], at: Int) -> Bool {
+  if not (0 <= at < stages.size == verdicts.size) { return false }
+  succeeded = stages[at].status == :exited(0)
+  match verdicts[at] {
+    :succeeded => succeeded
+    :reader_left => not succeeded
+      and showed_broken_pipe(stages[at])
+      and (at + 1 == stages.size
+        or stages[at + 1].status == :exited(0)
+        or verdicts[at + 1] == :reader_left)
+    :passed_on(cause) | :choked(cause) => succeeded == (verdicts[at] is :passed_on(_))
+      and 0 <= cause < at
+      and verdicts[cause].is_cause()
+      and every later in cause + 1..at + 1 { stages[later].was_given_end_of_input }
+    :lost_reader(cause) => not succeeded
+      and at < cause < stages.size
+      and verdicts[cause].is_cause()
+      and every earlier in at..cause { stages[earlier].output != :never_cut }
+    :blamed => not succeeded
+    :stray_broken_pipe => died_of_broken_pipe(stages[at])
+      and at + 1 < stages.size
+      and stages[at + 1].status == :exited(0)
+    :interrupted => not succeeded and stages[at].was_interrupted
+  }
+}
+
+spec fn is_spared_if_choked(stages: [Observed], verdicts: [Verdict], at: Int) -> Bool {
+  if not (0 < at < stages.size == verdicts.size) { return false }
+  input_was_cut_off = verdicts[at - 1] is :blamed | :choked(_) | :passed_on(_)
+  if input_was_cut_off
+      and stages[at].was_given_end_of_input
+      and stages[at].status is :exited(1..=125) {
+    verdicts[at] != :blamed
+  } else {
+    true
+  }
+}
+
+// A chain of lost readers runs right up to its cause, so no cut-off input can reach that stage.
+spec fn chain_is_whole(verdicts: [Verdict], at: Int) -> Bool {
+  if not 0 <= at < verdicts.size { return false }
+  :lost_reader(cause) = verdicts[at] else return true
+  0 < cause <= verdicts.size and verdicts[cause - 1] is :lost_reader(_)
+}
+
 fn follow_closed_pipes(stages: [Observed]) -> List<Verdict> {
+  claim result.size == stages.size
+  claim every at in 0..stages.size { is_borne_out(stages, result, at) }
+  claim every at in 0..stages.size { chain_is_whole(result, at) }
+  claim every verdict in result { verdict is not :passed_on(_) | :choked(_) }
+
   var verdicts = List.filled(stages.size, Verdict.succeeded)
   var trouble: Int? = none
   for at in reverse 0..stages.size {
+    invariant every verdict in verdicts { verdict is not :passed_on(_) | :choked(_) }
+    invariant every done in at..stages.size { is_borne_out(stages, verdicts, done) }
+    invariant every done in at..stages.size { chain_is_whole(verdicts, done) }
+    invariant if trouble is some(cause) {
+      at <= cause < stages.size
+        and verdicts[cause].is_cause()
+        and (cause == at or verdicts[cause - 1] is :lost_reader(_))
+        and every earlier in at..cause { stages[earlier].output != :never_cut }
+    } else {
+      at == stages.size or verdicts[at] is :succeeded | :reader_left
+    }
+
     reader_succeeded = at + 1 < stages.size and stages[at + 1].status == :exited(0)
     verdict = judge_by_reader(stages[at], reader_succeeded, trouble)
     verdicts[at] = verdict
@@ -85,9 +154,44 @@ fn follow_closed_pipes(stages: [Observed]) -> List<Verdict> {
 
 // Returns a verdict for each stage.
 pub fn diagnose(stages: [Observed]) -> List<Verdict> {
+  claim result.size == stages.size
+
+  // A stage killed by a broken pipe is never blamed when its reader finished successfully.
+  claim every at in 0..stages.size - 1 {
+    if died_of_broken_pipe(stages[at]) and stages[at + 1].status == :exited(0) {
+      result[at] != :blamed
+    }
+  }
+
+  // A stage is only tied to a cause by events on every link between them.
+  claim every at in 0..stages.size { is_borne_out(stages, result, at) }
+
+  // A stage that died because its output was cut is never a cause.
+  claim every at in 0..stages.size {
+    if died_of_broken_pipe(stages[at]) and stages[at].output != :never_cut {
+      result[at] is :reader_left | :lost_reader(_)
+    }
+  }
+
+  // Nor is a stage blamed for an ordinary error once its cut-off input had ended.
+  claim every at in 1..stages.size { is_spared_if_choked(stages, result, at) }
+
   var verdicts = follow_closed_pipes(stages)
   var trouble: Int? = none
   for at, stage in stages {
+    invariant every other in 0..stages.size { is_borne_out(stages, verdicts, other) }
+    invariant every other in 0..stages.size { chain_is_whole(verdicts, other) }
+    invariant every later in at..stages.size { verdicts[later] is not :passed_on(_) | :choked(_) }
+    invariant every done in 1..at { is_spared_if_choked(stages, verdicts, done) }
+    invariant if trouble is some(cause) {
+      0 <= cause < at
+        and verdicts[cause].is_cause()
+        and verdicts[at - 1] is not :lost_reader(_)
+        and every later in cause + 1..at { stages[later].was_given_end_of_input }
+    } else {
+      at == 0 or verdicts[at - 1] is :succeeded | :reader_left | :lost_reader(_)
+    }
+
     if trouble is some(cause) {
       verdicts[at] = judge_by_cut_off_input(stage, verdicts[at], cause)
     }
@@ -106,6 +210,10 @@ pub fn diagnose(stages: [Observed]) -> List<Verdict> {
 // order in which they ended. So the first is the likely culprit, if any stage is blamed.
 pub fn causes(stages: [Observed], verdicts: [Verdict]) -> List<Int> {
   require verdicts.size == stages.size
+  claim every at in result { 0 <= at < verdicts.size and verdicts[at].is_cause() }
+  claim every at, verdict in verdicts {
+    if verdict.is_cause() { result.has(at) }
+  }
 
   var found = List<Int>()
   for at, verdict in verdicts {
@@ -117,6 +225,18 @@ pub fn causes(stages: [Observed], verdicts: [Verdict]) -> List<Int> {
 
 // Returns the run's exit code, which is that of the first cause.
 pub fn exit_code(stages: [Observed]) -> u8 {
+  // A run only looks successful if each stage did succeed, or showed that its reader had gone.
+  claim if result == 0 {
+    every stage in stages { stage.status == :exited(0) or showed_broken_pipe(stage) }
+  }
+
+  // Readers that leave early don't fail a run.
+  claim if every stage in stages {
+    stage.status == :exited(0) or (died_of_broken_pipe(stage) and stage.output != :never_cut)
+  } {
+    result == 0
+  }
+
   first = causes(stages, diagnose(stages)).first() else return 0
   stages[first].status.exit_code()
 }
