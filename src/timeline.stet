@@ -1,0 +1,52 @@
+// What the runner saw happen, in order, and what each stage could have noticed of it.
+import ./diagnosis { Observed }
+import ./status { SignalNumber, Status }
+
+// `at` counts from the start of the run.
+pub data Entry { at: Duration, event: Event }
+
+pub type Event = stage(Int, StageEvent)
+
+pub type StageEvent =
+  | started(pid: Int)
+  | closed_output
+  | given_end_of_input  // The runner closed its input, having passed on all that there was.
+  | closed_input
+  | output_cut(was_sending: Bool)  // The runner closed its output, since its reader had gone.
+  | said_broken_pipe
+  | stopped(SignalNumber)
+  | ended(Status)
+
+// Sums up the entries about one stage, or returns none if it hasn't ended.
+pub fn observe(entries: [Entry], index: Int) -> Observed? {
+  claim if result is some(stage) {
+    (not stage.was_given_end_of_input
+        or entries.any(entry => entry.event == :stage(index, :given_end_of_input)))
+      and (stage.output == :never_cut
+        or entries.any(entry => entry.event is :stage(cut, :output_cut(_)) and cut == index))
+  }
+
+  var seen = Observed { status: :exited(0) }, has_ended = false
+  for entry in entries {
+    :stage(subject, event) = entry.event
+    if subject != index { continue }
+    match event {
+      // What's done to a stage's pipes after it has ended can't be why it ended.
+      :given_end_of_input => if not has_ended { seen.was_given_end_of_input = true }
+      :output_cut(was_sending) => if not has_ended {
+        seen.output = if was_sending { :cut_while_sending } else { :cut_while_idle }
+      }
+
+      // A stage's last words may only be read after its exit has been seen.
+      :said_broken_pipe => if seen.output is not :never_cut { seen.said_broken_pipe = true }
+      :ended(status) => {
+        has_ended = true
+        seen.status = status
+        seen.ended_at = entry.at
+      }
+      :started(_) | :closed_output | :closed_input | :stopped(_) => {}
+    }
+  }
+
+  if has_ended { seen } else { none }
+}

@@ -1,0 +1,35 @@
+const failure = StageEvent.ended(:exited(1))
+
+// The events are a second apart.
+fn observe_alone(events: [StageEvent]) -> Observed {
+  var entries = List<Entry>()
+  for second, event in events {
+    entries.push(Entry { at: second * 1s, event: :stage(0, event) })
+  }
+
+  observe(entries, 0) else panic("the events include an exit")
+}
+
+expect observe([Entry { at: 0s, event: :stage(0, :started(7)) }], 0) is none
+
+expect observe_alone([:started(7), :stopped(19), failure])
+  == Observed { status: :exited(1), ended_at: 2s }
+
+test "an end of input or a cut only counts before the exit" {
+  expect observe_alone([:given_end_of_input, failure]).was_given_end_of_input
+  expect not observe_alone([failure, :given_end_of_input]).was_given_end_of_input
+  expect observe_alone([:output_cut(true), failure]).output == :cut_while_sending
+  expect observe_alone([:output_cut(false), failure]).output == :cut_while_idle
+  expect observe_alone([failure, :output_cut(true)]).output == :never_cut
+}
+
+test "a complaint of a broken pipe only counts after the cut" {
+  expect observe_alone([:output_cut(false), :said_broken_pipe, failure]).said_broken_pipe
+  expect observe_alone([:output_cut(false), failure, :said_broken_pipe]).said_broken_pipe
+  expect not observe_alone([:said_broken_pipe, :output_cut(false), failure]).said_broken_pipe
+}
+
+test "another stage's events change nothing" (other: StageEvent) {
+  exit = Entry { at: 1s, event: :stage(0, failure) }
+  expect observe([Entry { at: 0s, event: :stage(1, other) }, exit], 0) == observe([exit], 0)
+}
