@@ -1,0 +1,13 @@
+// All that was recorded of a finished run.
+import ./diagnosis { Observed }
+import ./tail { Tail }
+import ./timeline { Entry }
+
+// `links[n]` is what was passed from stage n to stage n + 1.
+pub data Run { commands: List<Text>, links: List<Tail>, entries: List<Entry> }
+
+pub fn Run.stages(self) -> List<Observed> {
+  List.filled_by(@commands.size, index => {
+    timeline.observe(@entries, index) else panic("a run lasts until every stage has ended")
+  })
+}

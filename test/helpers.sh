@@ -1,0 +1,26 @@
+# Shared by the scripts here. Each runs in an empty folder, with the built program in $PROGRAM.
+
+fail() {
+  echo "$*"
+  echo "--- standard error:"
+  cat err
+  exit 1
+}
+
+# run CODE ARGUMENT... runs the program, saves what it prints in out and err, and checks its exit
+# code. A run that hangs is killed.
+run() {
+  expected_code=$1
+  shift
+  code=0
+  timeout -s KILL 50 "$PROGRAM" "$@" > out 2> err || code=$?
+  [ "$code" = "$expected_code" ] || fail "$*: expected exit code $expected_code, but got $code"
+}
+
+prints() { [ "$(cat out)" = "$1" ] || fail "expected the output '$1', but got '$(cat out)'"; }
+says() { grep -qF -- "$1" err || fail "expected '$1'"; }
+never_says() { ! grep -qF -- "$1" err || fail "didn't expect '$1'"; }
+says_nothing() { [ ! -s err ] || fail "expected nothing on standard error"; }
+
+# Prints a command that waits until a file exists.
+until_file() { echo "until [ -e $1 ]; do sleep 0.02; done"; }
