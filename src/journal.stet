@@ -1,9 +1,13 @@
 // The timeline of a run in progress, which all the tasks that watch it add to.
+import tasks
 import ./timeline { Entry, Event, StageEvent }
 
-pub shared port Journal = Recorder { add, entries }
+pub shared port Journal = Recorder { add, entries, is_newly_cut, finish, is_over }
 
-pub type Recorder { began: MonotonicTime, recorded: List<Entry> = [] }
+// Woken when the run is over.
+pub const changed = tasks.Notify.new()
+
+pub type Recorder { began: MonotonicTime, recorded: List<Entry> = [], has_finished: Bool = false }
 
 pub fn Recorder.new() -> Recorder { Recorder { began: Clock.monotonic() } }
 
@@ -12,6 +16,25 @@ pub fn Recorder.add(edit self, now: MonotonicTime, event: Event) {
 }
 
 pub fn Recorder.entries(self) -> List<Entry> { @recorded }
+
+// Whether the stage's output has been cut, and it has yet to complain of that.
+pub fn Recorder.is_newly_cut(self, stage: Int) -> Bool {
+  @has(stage, event => event is :output_cut(_))
+    and not @has(stage, event => event is :said_broken_pipe)
+}
+
+fn Recorder.has(self, stage: Int, is_wanted: fn(StageEvent) -> Bool) -> Bool {
+  @recorded.any(
+    entry => entry.event is :stage(subject, event) and subject == stage and is_wanted(event)
+  )
+}
+
+pub fn Recorder.finish(edit self) {
+  @has_finished = true
+  changed.wake_all()
+}
+
+pub fn Recorder.is_over(self) -> Bool { @has_finished }
 
 pub fn record(stage: Int, event: StageEvent) {
   Journal.add(Clock.monotonic(), :stage(stage, event))

@@ -1,22 +1,33 @@
 import cli
+import exec { Exec }
 import io
+import net { ConnId }
 import ./diagnosis
 import ./runner
 
 // Runs a pipeline, and says which stage broke it. Each STAGE is a shell command, whose output is
 // piped to the next, as in: whichstage 'zcat log.gz' 'sort' 'head -n 5'
-data Options { stages: Stages }
+data Options {
+  stages: Stages,
+  quiet: Bool,  // don't pass on the stages' error messages as they come
+}
 
-Options is cli.Cli { stages as "STAGE" }
+Options is cli.Cli { stages as "STAGE", quiet as "-q --quiet" }
 
 type Stages = List<Text> where it.size > 0
 
 // As with env and timeout, this exit code means that the runner itself failed.
 const runner_failed: u8 = 125
 
+// Returns none if the stream is closed, or can't be written.
+fn own_stream(stream: exec.Stream) -> ConnId? {
+  if Exec.standard_stream(stream) is :ok(conn) { conn } else { none }
+}
+
 fn main() -> u8 {
   options = cli.read<Options>("whichstage") catch e { return cli.report(e) }
-  run = runner.run_pipeline(options.stages) catch e {
+  echo = if options.quiet { none } else { own_stream(:error) }
+  run = runner.run_pipeline(options.stages, echo) catch e {
     return io.report(runner_failed, "whichstage: stage {e.stage + 1} didn't start: {e.reason}")
   }
 

@@ -3,8 +3,9 @@ import ./diagnosis { Observed }
 import ./tail { Tail }
 import ./timeline { Entry }
 
-// `links[n]` is what was passed from stage n to stage n + 1.
-pub data Run { commands: List<Text>, links: List<Tail>, entries: List<Entry> }
+// `links[n]` is what was passed from stage n to stage n + 1, and `errors[n]` is what stage n wrote
+// to its standard error.
+pub data Run { commands: List<Text>, links: List<Tail>, errors: List<Tail>, entries: List<Entry> }
 
 pub fn Run.stages(self) -> List<Observed> {
   List.filled_by(@commands.size, index => {

@@ -3,6 +3,7 @@ import exec { Child, Exec, Start }
 import net { ConnId }
 import system
 import tasks
+import ./error_stream { ErrorStream }
 import ./journal { Journal, Recorder, record }
 import ./link { Link }
 import ./run { Run }
@@ -10,14 +11,15 @@ import ./tail { Tail }
 
 pub type NotStarted { pub stage: Int, pub reason: system.FsError }
 
-// Each of `commands` is a shell line. If one can't be started, those before it are killed.
-pub fn run_pipeline(commands: [Text]) -> Run {
+// Each of `commands` is a shell line. If one can't be started, those before it are killed. The
+// stages' error messages are passed on to `echo`.
+pub fn run_pipeline(commands: [Text], echo: ConnId?) -> Run {
   with Journal = Recorder.new() {
     var children = List<Child>()
     for index, command in commands { children.push(start_stage(index, commands.size, command)) }
 
-    (links, _) = tasks.all(() => relay_links(children), () => await_exits(children))
-    Run { commands, links, entries: Journal.entries() }
+    (links, errors) = tasks.all(() => see_through(children), () => watch_errors(children, echo))
+    Run { commands, links, errors, entries: Journal.entries() }
   }
 }
 
@@ -26,7 +28,7 @@ fn start_stage(index: Int, stage_count: Int, command: Str) -> Child {
   options = Start {
     input: if index == 0 { :inherit } else { :pipe },
     output: if index == stage_count - 1 { :inherit } else { :pipe },
-    error: :inherit,
+    error: :pipe,
     group: :inherit,
     passes_inherited_fds: true,
   }
@@ -45,6 +47,19 @@ fn start_stage(index: Int, stage_count: Int, command: Str) -> Child {
 
 fn pipe_of(child: Child, stream: exec.Stream) -> ConnId {
   Exec.stream(child, stream) else panic("the stage was started with this pipe")
+}
+
+// Returns what each link carried, once every stage has ended and every link has closed.
+fn see_through(children: [Child]) -> List<Tail> {
+  (links, _) = tasks.all(() => relay_links(children), () => await_exits(children))
+  Journal.finish()
+  links
+}
+
+fn watch_errors(children: [Child], echo: ConnId?) -> List<Tail> {
+  tasks.map_index(children.size, stage => {
+    ErrorStream { stage, source: pipe_of(children[stage], :error), echo }.watch()
+  })
 }
 
 fn relay_links(children: [Child]) -> List<Tail> {
