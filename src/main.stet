@@ -3,16 +3,20 @@ import exec { Exec }
 import io
 import net { ConnId }
 import ./diagnosis
+import ./report
 import ./runner
 
 // Runs a pipeline, and says which stage broke it. Each STAGE is a shell command, whose output is
 // piped to the next, as in: whichstage 'zcat log.gz' 'sort' 'head -n 5'
 data Options {
   stages: Stages,
-  quiet: Bool,  // don't pass on the stages' error messages as they come
+  quiet: Bool,   // don't pass on the stages' error messages as they come
+  always: Bool,  // print the report even if the pipeline succeeds
 }
 
-Options is cli.Cli { stages as "STAGE", quiet as "-q --quiet" }
+Options is cli.Cli {
+  stages as "STAGE", quiet as "-q --quiet", always as "-a --always"
+}
 
 type Stages = List<Text> where it.size > 0
 
@@ -31,5 +35,12 @@ fn main() -> u8 {
     return io.report(runner_failed, "whichstage: stage {e.stage + 1} didn't start: {e.reason}")
   }
 
-  diagnosis.exit_code(run.stages())
+  exit_code = diagnosis.exit_code(run.stages())
+  if exit_code != 0 or options.always {
+    // The last message that was passed on may have left its line unfinished.
+    if not options.quiet and run.errors.any(stream => stream.total > 0) { io.print_error("") }
+    io.print_error(report.render(run).trim_end())
+  }
+
+  exit_code
 }

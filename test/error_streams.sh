@@ -29,4 +29,5 @@ run 0 'python3 -c "while True: print(1)"' 'head -n 1'
 says BrokenPipeError
 
 # One that fails for a reason of its own has, whatever it said before its reader left.
-run 3 'echo "database: Broken pipe, retrying" >&2; sleep 0.3; echo a; sleep 0.3; exit 3' 'head -n 1'
+retry='echo "database: Broken pipe, retrying" >&2; until [ -s err ]; do sleep 0.02; done'
+run 3 "$retry; echo a; $until_cut; exit 3" 'head -n 1'

@@ -24,3 +24,6 @@ says_nothing() { [ ! -s err ] || fail "expected nothing on standard error"; }
 
 # Prints a command that waits until a file exists.
 until_file() { echo "until [ -e $1 ]; do sleep 0.02; done"; }
+
+# A command that waits, without writing, until its output has lost its reader.
+until_cut='python3 -c "import select; p = select.poll(); p.register(1, 0); p.poll()"'

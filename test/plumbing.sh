@@ -32,7 +32,7 @@ says_nothing
 run 0 'yes; touch cut; exit 141' "exec <&-; $(until_file cut)"
 
 # So does one that's idle, and only watching its output.
-run 0 'exec python3 -c "import select; p = select.poll(); p.register(1, 0); p.poll()"' true
+run 0 "$until_cut" true
 
 # A reader's input ends when the pipe is closed, and not only at the writer's exit.
 run 0 "echo early; exec >&-; $(until_file ended)" 'cat; touch ended'

@@ -1,0 +1,150 @@
+// Words a diagnosis for the person on call. Stages are numbered from 1 here.
+import system
+import unicode
+import ./diagnosis { Observed, Verdict }
+import ./excerpt
+import ./run { Run }
+import ./status
+
+const short_command_chars = 40
+
+type Report { run: read Run, stages: List<Observed>, verdicts: List<Verdict> }
+
+// Returns a section for each cause, starting with the likely culprit, and then lists the stages.
+pub fn render(run: Run) -> Text {
+  stages = run.stages()
+  verdicts = diagnosis.diagnose(stages)
+  causes = diagnosis.causes(stages, verdicts)
+  report = Report { run, stages, verdicts }
+
+  var sections: List<Text> = [report.headline(causes.first())]
+  for rank, cause in causes {
+    sections.push(report.cause_section(cause, is_first: rank == 0))
+  }
+
+  sections.push(report.stage_table())
+  sections.join("\n")
+}
+
+fn Report.headline(self, first_cause: Int?) -> Text {
+  first = first_cause else return "whichstage: the pipeline succeeded.\n"
+  if @verdicts[first] is :blamed {
+    return "whichstage: the pipeline failed at stage {first + 1}.\n"
+  }
+
+  "whichstage: the pipeline didn't finish, but no stage is to blame.\n"
+}
+
+fn Report.cause_section(self, at: Int, is_first: Bool) -> Text {
+  title = match @verdicts[at] {
+    :blamed if is_first => "Likely culprit"
+    :blamed => "Separate failure, which nothing connects to the above"
+    :stray_broken_pipe => "Unexplained broken pipe"
+    :interrupted => "Interrupted"
+    else => panic("only a cause has a section")
+  }
+
+  stage = @stages[at]
+  var section = "{title}: stage {at + 1} ({@command(at)})\n"
+  section.add("  It {stage.status.describe()} after {seconds(stage.ended_at)}.\n")
+  if caveat(stage) is some(sentence) { section.add("  {sentence}\n") }
+  section + @messages(at) + @input(at) + @consequences(at)
+}
+
+// Points out what the diagnosis had to leave open.
+fn caveat(stage: Observed) -> Str? {
+  symptom = status.symptom(stage.status)
+  if symptom is :broken_pipe {
+    "Its reader was still there, so the pipe that broke was some other one."
+  } else if symptom is :error and stage.output is not :never_cut {
+    "Its reader had already gone, but nothing shows that this is why."
+  } else {
+    none
+  }
+}
+
+fn Report.messages(self, at: Int) -> Text {
+  lines = excerpt.last_messages(@run.errors[at])
+  if lines.is_empty() { return "  It printed no error messages.\n" }
+  block("Its last error messages:", lines)
+}
+
+fn Report.input(self, at: Int) -> Text {
+  if at == 0 { return "" }  // The first stage's input doesn't pass through the runner.
+
+  sent = @run.links[at - 1]
+  if sent.total == 0 { return "  It was sent no data.\n" }
+  block("The last data it was sent, of {byte_count(sent.total)}:", excerpt.last_data(sent))
+}
+
+// Follows the chain outward from the cause, first downstream and then upstream.
+fn Report.consequences(self, cause: Int) -> Text {
+  var lines = List<Text>()
+  for at in cause + 1..@stages.size { lines.append(@consequence(at, cause)) }
+  for at in reverse 0..cause { lines.append(@consequence(at, cause)) }
+  if lines.is_empty() { "" } else { block("What followed from it:", lines) }
+}
+
+// The stage's last message is shown too, so that a reader can check the connection.
+fn Report.consequence(self, at: Int, cause: Int) -> List<Text> {
+  if @verdicts[at].cause() != cause { return [] }
+
+  ending = @stages[at].status.describe()
+  effect = match @verdicts[at] {
+    :passed_on(_) => "succeeded, but on cut-off input from stage {at}"
+    :choked(_) => "{ending} on cut-off input from stage {at}"
+    :lost_reader(_) => "{ending} after losing its reader, stage {at + 2}"
+    else => panic("no other verdict has a cause")
+  }
+
+  var lines: List<Text> = ["Stage {at + 1} ({@short_command(at)}) {effect}."]
+  if excerpt.last_messages(@run.errors[at]).last() is some(message) { lines.push("  {message}") }
+  lines
+}
+
+fn Report.stage_table(self) -> Text {
+  var rows: List<List<Text>> = [["Stage", "Command", "Ending", "Verdict", "Bytes to next"]]
+  for at, stage in @stages {
+    passed = if @run.links.get(at) is some(link) { link.total.with_commas() } else { "-" }
+    rows.push([
+      "{at + 1}",
+      @short_command(at),
+      stage.status.describe(),
+      label(@verdicts[at]),
+      passed,
+    ])
+  }
+
+  unicode.format_table(rows, [:left, :left, :left, :left, :right])
+}
+
+table label(verdict: Verdict) -> Str {
+  :succeeded         => "ok"
+  :reader_left       => "ok, reader left early"
+  :passed_on(_)      => "input cut off"
+  :choked(_)         => "choked on cut-off input"
+  :lost_reader(_)    => "lost its reader"
+  :blamed            => "FAILED"
+  :stray_broken_pipe => "unexplained"
+  :interrupted       => "interrupted"
+}
+
+fn Report.command(self, at: Int) -> Text {
+  excerpt.escape(system.raw_name_bytes(@run.commands[at].words().list().join(" ")))
+}
+
+fn Report.short_command(self, at: Int) -> Text {
+  command = @command(at)
+  if command.char_count() <= short_command_chars { return command }
+  "{command.first_chars(short_command_chars - 3)}..."
+}
+
+fn block(heading: Str, lines: [Text]) -> Text {
+  "  {heading}\n" + lines.map(line => "    {line}\n").join("")
+}
+
+fn byte_count(count: Int) -> Text {
+  if count == 1 { "1 byte" } else { "{count.with_commas()} bytes" }
+}
+
+fn seconds(time: Duration) -> Text { "{time.float_seconds().to_fixed(3)}s" }

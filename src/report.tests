@@ -1,0 +1,103 @@
+import ./tail { Tail }
+import ./timeline { Entry, StageEvent }
+
+fn tail_of(text: Str) -> Tail {
+  var stream = Tail.new()
+  stream.add(text)
+  stream
+}
+
+// The events are a millisecond apart.
+fn run_of(commands: [Text], links: [Text], errors: [Text], events: [(Int, StageEvent)]) -> Run {
+  var entries = List<Entry>()
+  for at, (stage, event) in events {
+    entries.push(Entry { at: at * 1ms, event: :stage(stage, event) })
+  }
+
+  Run {
+    commands,
+    links: links.map(text => tail_of(text)),
+    errors: errors.map(text => tail_of(text)),
+    entries,
+  }
+}
+
+test "a report has the culprit, its chain, and each separate failure" {
+  run = run_of(
+    ["dump", "parse", "sort", "load", "notify"],
+    ["a,1\nb,", "a\n", "a\n", ""],
+    ["", "line 2: no number\n", "", "starting\ntoo few rows\n", ""],
+    [
+      (1, :ended(:exited(2))),
+      (0, :output_cut(true)),
+      (0, :ended(:killed(13))),
+      (2, :given_end_of_input),
+      (2, :ended(:exited(0))),
+      (4, :ended(:killed(9))),
+      (3, :given_end_of_input),
+      (3, :ended(:exited(1))),
+    ],
+  )
+
+  expect render(run) == """
+    whichstage: the pipeline failed at stage 2.
+
+    Likely culprit: stage 2 (parse)
+      It exited with 2 after 0.000s.
+      Its last error messages:
+        | line 2: no number
+      The last data it was sent, of 6 bytes:
+        | a,1
+        | b,
+        (no newline at the end)
+      What followed from it:
+        Stage 3 (sort) succeeded, but on cut-off input from stage 2.
+        Stage 4 (load) exited with 1 on cut-off input from stage 3.
+          | too few rows
+        Stage 1 (dump) was killed by SIGPIPE after losing its reader, stage 2.
+
+    Separate failure, which nothing connects to the above: stage 5 (notify)
+      It was killed by SIGKILL after 0.005s.
+      It printed no error messages.
+      It was sent no data.
+
+    Stage  Command  Ending                 Verdict                  Bytes to next
+    1      dump     was killed by SIGPIPE  lost its reader                      6
+    2      parse    exited with 2          FAILED                               2
+    3      sort     exited with 0          input cut off                        2
+    4      load     exited with 1          choked on cut-off input              0
+    5      notify   was killed by SIGKILL  FAILED                               -
+
+    """
+}
+
+test "a stray broken pipe is reported without a culprit" {
+  report = render(
+    run_of(["dump", "gzip"], [""], ["", ""], [(0, :ended(:killed(13))), (1, :ended(:exited(0)))])
+  )
+  expect report.contains("no stage is to blame")
+  expect report.contains("Unexplained broken pipe: stage 1 (dump)")
+  expect not report.contains("culprit")
+}
+
+test "a long command of several lines is shortened to fit the table" {
+  report = render(run_of(["one\n  " + "x".repeat(99)], [], [""], [(0, :ended(:exited(0)))]))
+  expect report.contains("1      one {"x".repeat(33)}...  exited with 0  ok")
+}
+
+test "any run can be reported" (first: Observed, second: Observed, third: Observed, text: Text) {
+  var events = List<(Int, StageEvent)>()
+  for at, stage in [first, second, third] {
+    if stage.was_given_end_of_input { events.push((at, :given_end_of_input)) }
+    if stage.output is not :never_cut {
+      events.push((at, :output_cut(stage.output is :cut_while_sending)))
+    }
+
+    if stage.said_broken_pipe { events.push((at, :said_broken_pipe)) }
+    events.push((at, :ended(stage.status)))
+  }
+
+  run = run_of([text, text, text], [text, text], [text, text, text], events)
+  expect render(run).starts_with("whichstage: the pipeline succeeded")
+    == (diagnosis.exit_code(run.stages()) == 0)
+}

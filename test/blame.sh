@@ -1,0 +1,58 @@
+#!/bin/sh
+# Real pipelines that fail, and the stage that each report blames.
+set -e
+. "$(dirname "$0")/helpers.sh"
+
+# A download that dies halfway: the stages after it complain too.
+seq 200000 > numbers
+tar -czf archive.tgz numbers
+run 18 'head -c 100000 archive.tgz; echo "transfer closed" >&2; exit 18' gunzip 'tar -t'
+says 'Likely culprit: stage 1'
+says '| transfer closed'
+says 'Stage 2 (gunzip) exited with 1 on cut-off input from stage 1.'
+says 'Stage 3 (tar -t) exited with 2 on cut-off input from stage 2.'
+never_says Separate
+
+# The same bytes from a stage that succeeded: now it's the one that rejects them.
+run 1 'head -c 100000 archive.tgz' gunzip 'tar -t'
+says 'Likely culprit: stage 2 (gunzip)'
+says 'The last data it was sent, of 100,000 bytes:'
+
+# A failure in the middle reaches both ends.
+run 9 yes cat 'read line; echo "bad row: $line" >&2; exit 9' sort 'grep -q total'
+says 'Likely culprit: stage 3'
+says '| bad row: y'
+says 'Stage 4 (sort) succeeded, but on cut-off input from stage 3.'
+says 'after losing its reader, stage 3'
+says 'after losing its reader, stage 2'
+never_says Separate
+
+# A writer that survives SIGPIPE, and gives up without a word.
+run 5 'trap "" PIPE; yes 2> /dev/null' 'sleep 0.2; exit 5'
+says 'exited with 1 after losing its reader'
+
+# A writer that fails by itself, after its reader has left on purpose.
+run 3 "echo a; $until_cut; exit 3" 'head -n 1'
+says 'Likely culprit: stage 1'
+says 'Its reader had already gone, but nothing shows that this is why.'
+
+# Two failures with no event between them.
+run 4 "$until_cut; exit 3" 'exit 4'
+says 'Likely culprit: stage 2'
+says 'nothing connects to the above: stage 1'
+
+# No pipe explains a missing command, even one that comes after an end of input.
+run 3 'exit 3' 'cat; sleep 0.2; no-such-command'
+says 'nothing connects to the above: stage 2'
+
+# A broken pipe that isn't the stage's output.
+run 141 'echo half; kill -PIPE $$' cat
+says 'no stage is to blame'
+
+# The rule about broken pipes holds however the stages are scheduled.
+for round in $(seq 100); do
+  run 0 --always 'exec yes' 'exec cat' 'exec head -n 1'
+  never_says FAILED
+  run 3 'exec yes' 'read line; exit 3' 'exec grep -q x'
+  never_says Separate
+done
