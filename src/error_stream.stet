@@ -11,8 +11,9 @@ const broken_pipe_phrases: List<Text> = ["Broken pipe", "broken pipe", " EPIPE"]
 // By default, Linux lets a stage enlarge a pipe up to this size.
 const largest_pipe_bytes = 1 << 20
 
-// `echo` is where the messages are passed on to, if anywhere.
-pub data ErrorStream { stage: Int, source: ConnId, echo: ConnId? }
+// `echo` is where the messages are passed on to, if anywhere. Only the last stage has an
+// `outside_output`.
+pub data ErrorStream { stage: Int, source: ConnId, echo: ConnId?, outside_output: ConnId? }
 
 // Returns the stage's last messages, once it has closed the stream or the run is over.
 pub fn ErrorStream.watch(self) -> Tail {
@@ -37,8 +38,9 @@ pub fn ErrorStream.watch(self) -> Tail {
 }
 
 fn ErrorStream.hear(self, edit heard: Tail, chunk: [u8]) {
-  if mentions_broken_pipe(heard.last, chunk) and Journal.is_newly_cut(@stage) {
-    record(@stage, :said_broken_pipe)
+  if mentions_broken_pipe(heard.last, chunk) and not Journal.has_complained(@stage) {
+    link.notice_outside_cut(@stage, @outside_output)
+    if Journal.is_cut(@stage) { record(@stage, :said_broken_pipe) }
   }
 
   heard.add(chunk)

@@ -2,7 +2,7 @@
 import tasks
 import ./timeline { Entry, Event, StageEvent }
 
-pub shared port Journal = Recorder { add, entries, is_newly_cut, finish, is_over }
+pub shared port Journal = Recorder { add, entries, is_cut, has_complained, finish, is_over }
 
 // Woken when the run is over.
 pub const changed = tasks.Notify.new()
@@ -17,10 +17,10 @@ pub fn Recorder.add(edit self, now: MonotonicTime, event: Event) {
 
 pub fn Recorder.entries(self) -> List<Entry> { @recorded }
 
-// Whether the stage's output has been cut, and it has yet to complain of that.
-pub fn Recorder.is_newly_cut(self, stage: Int) -> Bool {
-  @has(stage, event => event is :output_cut(_))
-    and not @has(stage, event => event is :said_broken_pipe)
+pub fn Recorder.is_cut(self, stage: Int) -> Bool { @has(stage, event => event is :output_cut(_)) }
+
+pub fn Recorder.has_complained(self, stage: Int) -> Bool {
+  @has(stage, event => event is :said_broken_pipe)
 }
 
 fn Recorder.has(self, stage: Int, is_wanted: fn(StageEvent) -> Bool) -> Bool {

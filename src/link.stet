@@ -5,7 +5,7 @@
 // however the kernel schedules the stages.
 import net { ConnId, Net }
 import tasks
-import ./journal { record }
+import ./journal { Journal, record }
 import ./tail { Tail }
 
 // This is what a pipe holds, unless a stage enlarges it.
@@ -72,4 +72,12 @@ fn Link.cut_writer(self, had_more: Bool) {
   }
 
   record(@writer, :output_cut(had_more or not discarded.is_empty()))
+}
+
+// The last stage writes straight to the runner's own `output`, so no link sees that reader go. Call
+// this before recording anything that such a loss could explain.
+pub fn notice_outside_cut(stage: Int, output: ConnId?) {
+  conn = output else return
+  is_closed = tasks.limit_waits(10ms, () => Net.wait_for_close(conn)) is :closed
+  if is_closed and not Journal.is_cut(stage) { record(stage, :output_cut(false)) }
 }

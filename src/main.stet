@@ -1,7 +1,5 @@
 import cli
-import exec { Exec }
 import io
-import net { ConnId }
 import ./diagnosis
 import ./report
 import ./runner
@@ -23,15 +21,9 @@ type Stages = List<Text> where it.size > 0
 // As with env and timeout, this exit code means that the runner itself failed.
 const runner_failed: u8 = 125
 
-// Returns none if the stream is closed, or can't be written.
-fn own_stream(stream: exec.Stream) -> ConnId? {
-  if Exec.standard_stream(stream) is :ok(conn) { conn } else { none }
-}
-
 fn main() -> u8 {
   options = cli.read<Options>("whichstage") catch e { return cli.report(e) }
-  echo = if options.quiet { none } else { own_stream(:error) }
-  run = runner.run_pipeline(options.stages, echo) catch e {
+  run = runner.run_pipeline(options.stages, options.quiet) catch e {
     return io.report(runner_failed, "whichstage: stage {e.stage + 1} didn't start: {e.reason}")
   }
 

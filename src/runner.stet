@@ -7,27 +7,34 @@ import ./error_stream { ErrorStream }
 import ./journal { Journal, Recorder, record }
 import ./link { Link }
 import ./run { Run }
+import ./status { Status }
 import ./tail { Tail }
 
 pub type NotStarted { pub stage: Int, pub reason: system.FsError }
 
-// Each of `commands` is a shell line. If one can't be started, those before it are killed. The
-// stages' error messages are passed on to `echo`.
-pub fn run_pipeline(commands: [Text], echo: ConnId?) -> Run {
-  with Journal = Recorder.new() {
-    var children = List<Child>()
-    for index, command in commands { children.push(start_stage(index, commands.size, command)) }
+// Only the last stage has an `outside_output`, which is the runner's own.
+type Stage { index: Int, child: Child, outside_output: ConnId? }
 
-    (links, errors) = tasks.all(() => see_through(children), () => watch_errors(children, echo))
+// Each of `commands` is a shell line. If one can't be started, those before it are killed. Unless
+// `is_quiet`, the stages' error messages are passed on as they come.
+pub fn run_pipeline(commands: [Text], is_quiet: Bool) -> Run {
+  echo = if is_quiet { none } else { own_stream(:error) }
+  with Journal = Recorder.new() {
+    var stages = List<Stage>()
+    for index, command in commands { stages.push(start_stage(index, commands.size, command)) }
+
+    (links, errors) = tasks.all(() => see_through(stages), () => watch_errors(stages, echo))
     Run { commands, links, errors, entries: Journal.entries() }
   }
 }
 
 // The pipeline's two ends are the runner's own streams, so a file or a terminal stays one.
-fn start_stage(index: Int, stage_count: Int, command: Str) -> Child {
+fn start_stage(index: Int, stage_count: Int, command: Str) -> Stage {
+  is_last = index == stage_count - 1
+  outside_output = if is_last { own_stream(:output) } else { none }
   options = Start {
     input: if index == 0 { :inherit } else { :pipe },
-    output: if index == stage_count - 1 { :inherit } else { :pipe },
+    output: if is_last { :inherit } else { :pipe },
     error: :pipe,
     group: :inherit,
     passes_inherited_fds: true,
@@ -42,46 +49,60 @@ fn start_stage(index: Int, stage_count: Int, command: Str) -> Child {
   // Reaping would close the stage's input, which a process that it left behind may be reading.
   Exec.defer_reaping(child, true)
   record(index, :started(Exec.pid(child)))
-  child
+  Stage { index, child, outside_output }
 }
 
-fn pipe_of(child: Child, stream: exec.Stream) -> ConnId {
-  Exec.stream(child, stream) else panic("the stage was started with this pipe")
+// Returns none if the stream is closed, or can't be written.
+fn own_stream(stream: exec.Stream) -> ConnId? {
+  if Exec.standard_stream(stream) is :ok(conn) { conn } else { none }
+}
+
+fn Stage.pipe(self, stream: exec.Stream) -> ConnId {
+  Exec.stream(@child, stream) else panic("the stage was started with this pipe")
 }
 
 // Returns what each link carried, once every stage has ended and every link has closed.
-fn see_through(children: [Child]) -> List<Tail> {
-  (links, _) = tasks.all(() => relay_links(children), () => await_exits(children))
+fn see_through(stages: [Stage]) -> List<Tail> {
+  (links, _) = tasks.all(() => relay_links(stages), () => await_exits(stages))
   Journal.finish()
   links
 }
 
-fn watch_errors(children: [Child], echo: ConnId?) -> List<Tail> {
-  tasks.map_index(children.size, stage => {
-    ErrorStream { stage, source: pipe_of(children[stage], :error), echo }.watch()
+fn watch_errors(stages: [Stage], echo: ConnId?) -> List<Tail> {
+  tasks.map_index(stages.size, index => stages[index].error_stream(echo).watch())
+}
+
+fn Stage.error_stream(self, echo: ConnId?) -> ErrorStream {
+  ErrorStream { stage: @index, source: @pipe(:error), echo, outside_output: @outside_output }
+}
+
+fn relay_links(stages: [Stage]) -> List<Tail> {
+  tasks.map_index(stages.size - 1, writer => {
+    Link {
+      writer,
+      source: stages[writer].pipe(:output),
+      sink: stages[writer + 1].pipe(:input),
+    }.relay()
   })
 }
 
-fn relay_links(children: [Child]) -> List<Tail> {
-  tasks.map_index(children.size - 1, writer => {
-    source = pipe_of(children[writer], :output)
-    sink = pipe_of(children[writer + 1], :input)
-    Link { writer, source, sink }.relay()
-  })
+fn await_exits(stages: [Stage]) {
+  tasks.each_index(stages.size, index => stages[index].await_exit())
 }
 
-fn await_exits(children: [Child]) {
-  tasks.each_index(children.size, index => await_exit(index, children[index]))
-}
-
-fn await_exit(index: Int, child: Child) {
+fn Stage.await_exit(self) {
   loop {
-    match Exec.wait(child) {
-      :exited(code) => return record(index, :ended(:exited(u8(code))))
-      :killed(signal) => return record(index, :ended(:killed(signal)))
-      :stopped(signal) => record(index, :stopped(signal))
+    match Exec.wait(@child) {
+      :exited(code) => return @record_end(:exited(u8(code)))
+      :killed(signal) => return @record_end(:killed(signal))
+      :stopped(signal) => record(@index, :stopped(signal))
       :closed | :timed_out | :canceled | :malformed =>
         panic("nothing else waits for a stage, or cancels this wait")
     }
   }
+}
+
+fn Stage.record_end(self, status: Status) {
+  if status != :exited(0) { link.notice_outside_cut(@index, @outside_output) }
+  record(@index, :ended(status))
 }

@@ -49,6 +49,18 @@ says 'nothing connects to the above: stage 2'
 run 141 'echo half; kill -PIPE $$' cat
 says 'no stage is to blame'
 
+# The runner's own reader may leave early too.
+for last in cat 'python3 -c "while True: print(1)"'; do
+  { code=0; "$PROGRAM" yes "$last" 2> err || code=$?; echo $code > code; } | head -n 1 > out
+  [ "$(cat code)" = 0 ] || fail "$last: exited with $(cat code) when its reader left"
+done
+
+# While that reader is there, it doesn't excuse the last stage.
+"$PROGRAM" true 'kill -PIPE $$' 2> err | cat
+says 'Likely culprit: stage 2'
+run 141 true 'kill -PIPE $$'
+says 'Likely culprit: stage 2'
+
 # The rule about broken pipes holds however the stages are scheduled.
 for round in $(seq 100); do
   run 0 --always 'exec yes' 'exec cat' 'exec head -n 1'
