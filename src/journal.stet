@@ -1,10 +1,19 @@
 // The timeline of a run in progress, which all the tasks that watch it add to.
 import tasks
+import unix { SignalKind }
 import ./timeline { Entry, Event, StageEvent }
 
-pub shared port Journal = Recorder { add, entries, is_cut, has_complained, finish, is_over }
+pub shared port Journal = Recorder {
+  add,
+  entries,
+  is_cut,
+  has_complained,
+  interruption,
+  finish,
+  is_over,
+}
 
-// Woken when the run is over.
+// Woken when the run is interrupted, and when it's over.
 pub const changed = tasks.Notify.new()
 
 pub type Recorder { began: MonotonicTime, recorded: List<Entry> = [], has_finished: Bool = false }
@@ -13,6 +22,7 @@ pub fn Recorder.new() -> Recorder { Recorder { began: Clock.monotonic() } }
 
 pub fn Recorder.add(edit self, now: MonotonicTime, event: Event) {
   @recorded.push(Entry { at: now - @began, event })
+  if event is :interrupted(_) { changed.wake_all() }
 }
 
 pub fn Recorder.entries(self) -> List<Entry> { @recorded }
@@ -28,6 +38,8 @@ fn Recorder.has(self, stage: Int, is_wanted: fn(StageEvent) -> Bool) -> Bool {
     entry => entry.event is :stage(subject, event) and subject == stage and is_wanted(event)
   )
 }
+
+pub fn Recorder.interruption(self) -> SignalKind? { timeline.interruption(@recorded) }
 
 pub fn Recorder.finish(edit self) {
   @has_finished = true

@@ -53,6 +53,10 @@ fn Link.pump(self, edit sent: Tail) -> Ending {
 
 fn Link.pass_on_end(self) {
   record(@writer, :closed_output)
+
+  // Let a forwarded signal reach the reader first, or it could commit half of its input.
+  if Journal.interruption() is not none { _ = tasks.sleep(250ms) }
+
   is_reader_there = Net.peek(@sink) is :quiet
   record(@writer + 1, if is_reader_there { :given_end_of_input } else { :closed_input })
 }

@@ -1,8 +1,10 @@
 import cli
 import io
+import sockets { Signals }
 import ./diagnosis
 import ./report
 import ./runner
+import ./timeline
 
 // Runs a pipeline, and says which stage broke it. Each STAGE is a shell command, whose output is
 // piped to the next, as in: whichstage 'zcat log.gz' 'sort' 'head -n 5'
@@ -28,11 +30,15 @@ fn main() -> u8 {
   }
 
   exit_code = diagnosis.exit_code(run.stages())
-  if exit_code != 0 or options.always {
+  interruption = timeline.interruption(run.entries)
+  if exit_code != 0 or interruption is not none or options.always {
     // The last message that was passed on may have left its line unfinished.
     if not options.quiet and run.errors.any(stream => stream.total > 0) { io.print_error("") }
     io.print_error(report.render(run).trim_end())
   }
 
+  // Shells expect a program to end by the signal that stopped it, even if every stage exited
+  // with 0.
+  if interruption is some(signal) { Signals.exit_with_signal(signal) }
   exit_code
 }

@@ -5,6 +5,7 @@ import ./diagnosis { Observed, Verdict }
 import ./excerpt
 import ./run { Run }
 import ./status
+import ./timeline
 
 const short_command_chars = 40
 
@@ -27,6 +28,10 @@ pub fn render(run: Run) -> Text {
 }
 
 fn Report.headline(self, first_cause: Int?) -> Text {
+  if timeline.interruption(@run.entries) is some(signal) {
+    return "whichstage: the pipeline was interrupted by {status.signal_name(signal.number)}.\n"
+  }
+
   first = first_cause else return "whichstage: the pipeline succeeded.\n"
   if @verdicts[first] is :blamed {
     return "whichstage: the pipeline failed at stage {first + 1}.\n"

@@ -4,6 +4,7 @@ import net { ConnId }
 import system
 import tasks
 import ./error_stream { ErrorStream }
+import ./interruption
 import ./journal { Journal, Recorder, record }
 import ./link { Link }
 import ./run { Run }
@@ -18,14 +19,20 @@ type Stage { index: Int, child: Child, outside_output: ConnId? }
 // Each of `commands` is a shell line. If one can't be started, those before it are killed. Unless
 // `is_quiet`, the stages' error messages are passed on as they come.
 pub fn run_pipeline(commands: [Text], is_quiet: Bool) -> Run {
-  echo = if is_quiet { none } else { own_stream(:error) }
   with Journal = Recorder.new() {
-    var stages = List<Stage>()
-    for index, command in commands { stages.push(start_stage(index, commands.size, command)) }
-
-    (links, errors) = tasks.all(() => see_through(stages), () => watch_errors(stages, echo))
+    // `listen` comes first, so that it runs in main's task.
+    (_, (links, errors)) = tasks.all(interruption.listen, () => run_stages(commands, is_quiet))
     Run { commands, links, errors, entries: Journal.entries() }
   }
+}
+
+// Returns what each link carried, and what each stage wrote to its standard error.
+fn run_stages(commands: [Text], is_quiet: Bool) -> (List<Tail>, List<Tail>) {
+  echo = if is_quiet { none } else { own_stream(:error) }
+  var stages = List<Stage>()
+  for index, command in commands { stages.push(start_stage(index, commands.size, command)) }
+
+  tasks.all(() => see_through(stages), () => watch_errors(stages, echo))
 }
 
 // The pipeline's two ends are the runner's own streams, so a file or a terminal stays one.
@@ -63,7 +70,14 @@ fn Stage.pipe(self, stream: exec.Stream) -> ConnId {
 
 // Returns what each link carried, once every stage has ended and every link has closed.
 fn see_through(stages: [Stage]) -> List<Tail> {
-  (links, _) = tasks.all(() => relay_links(stages), () => await_exits(stages))
+  (links, _) = tasks.cancel_when(
+    () => tasks.all(() => relay_links(stages), () => await_exits(stages)),
+    () => {
+      interruption.forward_to(stages.map(stage => stage.child.id()))
+      _ = tasks.sleep(forever)
+    },
+  )
+
   Journal.finish()
   links
 }

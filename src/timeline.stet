@@ -1,11 +1,12 @@
 // What the runner saw happen, in order, and what each stage could have noticed of it.
+import unix { SignalKind }
 import ./diagnosis { Observed }
 import ./status { SignalNumber, Status }
 
 // `at` counts from the start of the run.
 pub data Entry { at: Duration, event: Event }
 
-pub type Event = stage(Int, StageEvent)
+pub type Event = stage(Int, StageEvent) | interrupted(SignalKind)
 
 pub type StageEvent =
   | started(pid: Int)
@@ -16,6 +17,18 @@ pub type StageEvent =
   | said_broken_pipe
   | stopped(SignalNumber)
   | ended(Status)
+
+// A signal to the whole process group can end a stage just before the runner notices its own copy.
+const signal_lag = 100ms
+
+// Returns the signal that asked the runner to stop, if one did.
+pub fn interruption(entries: [Entry]) -> SignalKind? {
+  for entry in entries {
+    if entry.event is :interrupted(signal) { return signal }
+  }
+
+  none
+}
 
 // Sums up the entries about one stage, or returns none if it hasn't ended.
 pub fn observe(entries: [Entry], index: Int) -> Observed? {
@@ -28,7 +41,7 @@ pub fn observe(entries: [Entry], index: Int) -> Observed? {
 
   var seen = Observed { status: :exited(0) }, has_ended = false
   for entry in entries {
-    :stage(subject, event) = entry.event
+    :stage(subject, event) = entry.event else continue
     if subject != index { continue }
     match event {
       // What's done to a stage's pipes after it has ended can't be why it ended.
@@ -48,5 +61,7 @@ pub fn observe(entries: [Entry], index: Int) -> Observed? {
     }
   }
 
+  seen.was_interrupted =
+    entries.any(entry => entry.event is :interrupted(_) and entry.at <= seen.ended_at + signal_lag)
   if has_ended { seen } else { none }
 }

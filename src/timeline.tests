@@ -33,3 +33,13 @@ test "another stage's events change nothing" (other: StageEvent) {
   exit = Entry { at: 1s, event: :stage(0, failure) }
   expect observe([Entry { at: 0s, event: :stage(1, other) }, exit], 0) == observe([exit], 0)
 }
+
+test "an interruption covers the stages that end around it or later" {
+  (ended_at, expected) = each((1s, false), (1.99s, true), (9s, true))
+  entries = [
+    Entry { at: ended_at, event: :stage(0, failure) },
+    Entry { at: 2s, event: :interrupted(:term) },
+  ]
+
+  expect observe(entries.sorted_by(entry => entry.at), 0)?.was_interrupted == expected
+}

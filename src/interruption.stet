@@ -1,0 +1,65 @@
+// Stops the pipeline when the runner is told to stop, so that it can still report.
+import exec { ChildId, Exec }
+import sockets
+import tasks
+import unix { SignalKind, Terminal }
+import ./journal { Journal }
+
+// Linux gives no notice of a new orphan, so they have to be looked for.
+const orphan_poll = 20ms
+
+// Records the first request to stop, if one comes before the run is over. Only main's task may
+// call this. A later request has its usual effect.
+pub fn listen() {
+  (_, received) = sockets.until_signal([:int, :term, :hup, :quit], forever, () => {
+    _ = journal.changed.wait_until(forever, () => Journal.is_over())
+  })
+
+  if received is some(signal) { Journal.add(Clock.monotonic(), :interrupted(signal)) }
+}
+
+// Waits for a request to stop, and passes it on to the stages and the commands that they run.
+pub fn forward_to(stages: [ChildId]) {
+  _ = journal.changed.wait_until(forever, () => Journal.interruption() is not none)
+  received = Journal.interruption() else return
+  if came_from_keyboard(received) { return }
+
+  // A shell that gets SIGINT assumes that its command did too, and goes on waiting for it.
+  signal: SignalKind = if received is :hup { :hup } else { :term }
+
+  // A shell that's signaled dies and leaves its command running, so that is adopted and signaled in
+  // turn. If the system can't do that, the stages themselves are still stopped.
+  _ = Exec.adopt_orphans()
+  for stage in reverse stages {
+    _ = Exec.signal(stage, signal, false)
+    _ = Exec.signal(stage, :cont, false)  // A stopped stage can't act on the signal.
+  }
+
+  // The links may all close before the last orphan has finished cleaning up.
+  tasks.uncanceled(forever, () => signal_orphans(stages, signal))
+}
+
+// A terminal has sent these to the stages too, and many programs take a second as "skip cleanup".
+fn came_from_keyboard(signal: SignalKind) -> Bool {
+  signal is :int | :quit and unix.Stream.all.any(stream => Terminal.is_terminal(stream))
+}
+
+fn signal_orphans(stages: [ChildId], signal: SignalKind) {
+  var signaled = Set<Int>()
+  while tasks.sleep(orphan_poll) is :woke {
+    // This is asked first, so that the list has the orphans of every stage that counts as ended.
+    have_ended = stages.all(stage => Exec.has_ended(stage))
+    orphans = match Exec.adopted() {
+      :ok(found) => found
+      :failed(_) => return
+    }
+
+    if have_ended and orphans.is_empty() { return }
+    for pid in orphans {
+      if signaled.add(pid) {
+        _ = Exec.signal_adopted(pid, signal)
+        _ = Exec.signal_adopted(pid, :cont)
+      }
+    }
+  }
+}

@@ -1,0 +1,100 @@
+#!/usr/bin/env python3
+"""A runner that's told to stop passes that on, leaves nothing running, and blames nobody for it."""
+import os
+import pty
+import signal
+import subprocess
+import time
+
+PROGRAM = os.environ["PROGRAM"]
+
+
+def wait_for(name):
+    deadline = time.monotonic() + 20
+    while not (os.path.exists(name) and os.path.getsize(name)):
+        assert time.monotonic() < deadline, f"{name} wasn't written"
+        time.sleep(0.005)
+    with open(name) as file:
+        text = file.read()
+    os.remove(name)
+    return text
+
+
+def start(*stages, ignoring=None):
+    def set_signals():
+        for number in signal.SIGINT, signal.SIGTERM, signal.SIGHUP:
+            signal.signal(number, signal.SIG_IGN if number == ignoring else signal.SIG_DFL)
+
+    return subprocess.Popen(
+        [PROGRAM, *stages], stdin=subprocess.DEVNULL, stdout=subprocess.DEVNULL,
+        stderr=subprocess.PIPE, text=True, start_new_session=True, preexec_fn=set_signals)
+
+
+def report_of(runner, expected_status):
+    report = runner.communicate(timeout=20)[1]
+    assert runner.returncode == expected_status, (runner.returncode, report)
+    return report
+
+
+# A command that runs under the stage's shell, and not in its place.
+SLEEPER = "sh -c 'echo $$ > pid; exec sleep 30'; true"
+
+# A signal to the runner alone reaches that command, before its reader sees an end of input.
+for number in signal.SIGTERM, signal.SIGHUP, signal.SIGINT:
+    runner = start(SLEEPER, "sh -c 'cat; touch committed'; true")
+    pid = int(wait_for("pid"))
+    runner.send_signal(number)
+    report = report_of(runner, -number)
+    assert f"interrupted by {number.name}" in report and "FAILED" not in report, report
+    assert not os.path.exists("committed")
+    try:
+        with open(f"/proc/{pid}/stat") as stat:
+            assert stat.read().split()[2] == "Z", "the command is still running"
+    except (FileNotFoundError, ProcessLookupError):
+        pass
+
+# A signal to the whole group races with the stages' exits.
+for _ in range(30):
+    runner = start(SLEEPER, "exec cat", "exec cat")
+    wait_for("pid")
+    os.killpg(runner.pid, signal.SIGTERM)
+    report = report_of(runner, -signal.SIGTERM)
+    assert "interrupted by SIGTERM" in report and "FAILED" not in report, report
+
+# A command gets the time to clean up, and the run doesn't pass for a success.
+runner = start("sh -c 'trap \"sleep 0.3; echo tidied >&2; exit 0\" TERM; echo > ready;"
+               " while :; do sleep 0.02; done'; true")
+wait_for("ready")
+runner.terminate()
+assert "| tidied" in report_of(runner, -signal.SIGTERM)
+
+# A stage that had already failed is still blamed.
+runner = start("exit 3", "cat; sleep 0.5; " + SLEEPER)
+wait_for("pid")
+runner.terminate()
+assert "Likely culprit: stage 1" in report_of(runner, -signal.SIGTERM)
+
+# A stopped stage is ended too.
+runner = start("(sleep 0.2; echo > ready) & kill -STOP $$")
+wait_for("ready")
+runner.terminate()
+report_of(runner, -signal.SIGTERM)
+
+# Under nohup, a hangup changes nothing.
+runner = start("echo > ready; sleep 0.3", ignoring=signal.SIGHUP)
+wait_for("ready")
+runner.send_signal(signal.SIGHUP)
+assert report_of(runner, 0) == ""
+
+# On a terminal, a stage can read the keyboard, and gets Ctrl-C just once.
+pid, terminal = pty.fork()
+if pid == 0:
+    signal.signal(signal.SIGINT, signal.SIG_DFL)
+    os.execv(PROGRAM, [PROGRAM, "true", "trap 'echo interrupt >> seen' INT; read word < /dev/tty;"
+                       " echo $word > ready; for i in $(seq 50); do sleep 0.02; done"])
+os.write(terminal, b"typed\n")
+assert wait_for("ready") == "typed\n"
+time.sleep(0.2)
+os.write(terminal, b"\x03")
+assert os.waitstatus_to_exitcode(os.waitpid(pid, 0)[1]) == -signal.SIGINT
+assert wait_for("seen") == "interrupt\n"
