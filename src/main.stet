@@ -3,6 +3,7 @@ import io
 import sockets { Signals }
 import ./diagnosis
 import ./report
+import ./run { Run }
 import ./runner
 import ./timeline
 
@@ -12,16 +13,26 @@ data Options {
   stages: Stages,
   quiet: Bool,   // don't pass on the stages' error messages as they come
   always: Bool,  // print the report even if the pipeline succeeds
+  events: Bool,  // end the report with a list of every event
 }
 
 Options is cli.Cli {
-  stages as "STAGE", quiet as "-q --quiet", always as "-a --always"
+  stages as "STAGE", quiet as "-q --quiet", always as "-a --always", events as "-e --events"
 }
 
 type Stages = List<Text> where it.size > 0
 
 // As with env and timeout, this exit code means that the runner itself failed.
 const runner_failed: u8 = 125
+
+fn print_report(run: Run, options: Options) {
+  // The last message that was passed on may have left its line unfinished.
+  if not options.quiet and run.errors.any(stream => stream.total > 0) { io.print_error("") }
+
+  var text = report.render(run)
+  if options.events { text.add("\n{report.render_events(run)}") }
+  io.print_error(text.trim_end())
+}
 
 fn main() -> u8 {
   options = cli.read<Options>("whichstage") catch e { return cli.report(e) }
@@ -31,11 +42,7 @@ fn main() -> u8 {
 
   exit_code = diagnosis.exit_code(run.stages())
   interruption = timeline.interruption(run.entries)
-  if exit_code != 0 or interruption is not none or options.always {
-    // The last message that was passed on may have left its line unfinished.
-    if not options.quiet and run.errors.any(stream => stream.total > 0) { io.print_error("") }
-    io.print_error(report.render(run).trim_end())
-  }
+  if exit_code != 0 or interruption is not none or options.always { print_report(run, options) }
 
   // Shells expect a program to end by the signal that stopped it, even if every stage exited
   // with 0.

@@ -5,7 +5,7 @@ import ./diagnosis { Observed, Verdict }
 import ./excerpt
 import ./run { Run }
 import ./status
-import ./timeline
+import ./timeline { Event, StageEvent }
 
 const short_command_chars = 40
 
@@ -25,6 +25,34 @@ pub fn render(run: Run) -> Text {
 
   sections.push(report.stage_table())
   sections.join("\n")
+}
+
+// Lists every event, in the order in which the runner saw them.
+pub fn render_events(run: Run) -> Text {
+  rows: List<List<Text>> =
+    run.entries.map(entry => [seconds(entry.at), describe_event(entry.event)])
+  "Events:\n" + unicode.format_table(rows, [:right])
+}
+
+fn describe_event(event: Event) -> Text {
+  match event {
+    :stage(at, happened) => "stage {at + 1} {describe_stage_event(happened)}"
+    :interrupted(signal) => "the runner received {status.signal_name(signal.number)}"
+  }
+}
+
+fn describe_stage_event(event: StageEvent) -> Text {
+  match event {
+    :started(pid) => "started as process {pid}"
+    :closed_output => "closed its output"
+    :given_end_of_input => "was given the end of its input"
+    :closed_input => "closed its input"
+    :output_cut(true) => "had its output cut, with data still to deliver"
+    :output_cut(false) => "had its output cut"
+    :said_broken_pipe => "complained of a broken pipe"
+    :stopped(signal) => "was stopped by {status.signal_name(signal)}"
+    :ended(ending) => ending.describe()
+  }
 }
 
 fn Report.headline(self, first_cause: Int?) -> Text {

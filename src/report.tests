@@ -71,6 +71,22 @@ test "a report has the culprit, its chain, and each separate failure" {
     """
 }
 
+test "the events are listed in order" {
+  run = run_of(
+    ["a", "b"],
+    [""],
+    ["", ""],
+    [(1, :closed_input), (0, :output_cut(true)), (0, :ended(:killed(13)))],
+  )
+  expect render_events(run) == """
+    Events:
+    0.000s  stage 2 closed its input
+    0.001s  stage 1 had its output cut, with data still to deliver
+    0.002s  stage 1 was killed by SIGPIPE
+
+    """
+}
+
 test "a stray broken pipe is reported without a culprit" {
   report = render(
     run_of(["dump", "gzip"], [""], ["", ""], [(0, :ended(:killed(13))), (1, :ended(:exited(0)))])

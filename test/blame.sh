@@ -61,6 +61,16 @@ says 'Likely culprit: stage 2'
 run 141 true 'kill -PIPE $$'
 says 'Likely culprit: stage 2'
 
+# Each end of input, closed pipe, signal and exit is recorded.
+run 3 --events 'exec yes' 'read line; exit 3' '(sleep 0.3; kill -CONT $$) & kill -STOP $$; cat'
+says 'stage 2 closed its input'
+says 'stage 1 had its output cut'
+says 'stage 1 was killed by SIGPIPE'
+says 'stage 2 closed its output'
+says 'stage 2 exited with 3'
+says 'stage 3 was stopped by SIGSTOP'
+says 'stage 3 was given the end of its input'
+
 # The rule about broken pipes holds however the stages are scheduled.
 for round in $(seq 100); do
   run 0 --always 'exec yes' 'exec cat' 'exec head -n 1'
