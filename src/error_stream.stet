@@ -18,7 +18,7 @@ pub data ErrorStream { stage: Int, source: ConnId, echo: ConnId?, outside_output
 // Returns the stage's last messages, once it has closed the stream or the run is over.
 pub fn ErrorStream.watch(self) -> Tail {
   var heard = Tail.new(), chunk = List<u8>()
-  while not Journal.is_over() {
+  while Journal.phase() is not :over {
     chunk.clear()
     match tasks.cancel_on_wake(journal.changed, () => Net.read(@source, edit chunk, pipe_bytes)) {
       :ok(_) => @hear(edit heard, chunk)

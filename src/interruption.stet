@@ -12,7 +12,8 @@ const orphan_poll = 20ms
 // call this. A later request has its usual effect.
 pub fn listen() {
   (_, received) = sockets.until_signal([:int, :term, :hup, :quit], forever, () => {
-    _ = journal.changed.wait_until(forever, () => Journal.is_over())
+    Journal.enter(:running)
+    journal.await_phase(:over)
   })
 
   if received is some(signal) { Journal.add(Clock.monotonic(), :interrupted(signal)) }

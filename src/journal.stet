@@ -9,14 +9,20 @@ pub shared port Journal = Recorder {
   is_cut,
   has_complained,
   interruption,
-  finish,
-  is_over,
+  enter,
+  phase,
 }
 
-// Woken when the run is interrupted, and when it's over.
+// Woken when the run is interrupted, and when its phase changes.
 pub const changed = tasks.Notify.new()
 
-pub type Recorder { began: MonotonicTime, recorded: List<Entry> = [], has_finished: Bool = false }
+pub type Recorder {
+  began: MonotonicTime,
+  recorded: List<Entry> = [],
+  current_phase: Phase = :preparing,
+}
+
+pub type Phase = preparing | running | over
 
 pub fn Recorder.new() -> Recorder { Recorder { began: Clock.monotonic() } }
 
@@ -41,12 +47,17 @@ fn Recorder.has(self, stage: Int, is_wanted: fn(StageEvent) -> Bool) -> Bool {
 
 pub fn Recorder.interruption(self) -> SignalKind? { timeline.interruption(@recorded) }
 
-pub fn Recorder.finish(edit self) {
-  @has_finished = true
+pub fn Recorder.enter(edit self, phase: Phase) {
+  @current_phase = phase
   changed.wake_all()
 }
 
-pub fn Recorder.is_over(self) -> Bool { @has_finished }
+pub fn Recorder.phase(self) -> Phase { @current_phase }
+
+// Waits until the run is in that phase, or the task is canceled.
+pub fn await_phase(phase: Phase) {
+  _ = changed.wait_until(forever, () => Journal.phase() == phase)
+}
 
 pub fn record(stage: Int, event: StageEvent) {
   Journal.add(Clock.monotonic(), :stage(stage, event))

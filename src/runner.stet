@@ -28,6 +28,8 @@ pub fn run_pipeline(commands: [Text], is_quiet: Bool) -> Run {
 
 // Returns what each link carried, and what each stage wrote to its standard error.
 fn run_stages(commands: [Text], is_quiet: Bool) -> (List<Tail>, List<Tail>) {
+  journal.await_phase(:running)  // No stage starts until signals are being caught.
+
   echo = if is_quiet { none } else { own_stream(:error) }
   var stages = List<Stage>()
   for index, command in commands { stages.push(start_stage(index, commands.size, command)) }
@@ -74,11 +76,11 @@ fn see_through(stages: [Stage]) -> List<Tail> {
     () => tasks.all(() => relay_links(stages), () => await_exits(stages)),
     () => {
       interruption.forward_to(stages.map(stage => stage.child.id()))
-      _ = tasks.sleep(forever)
+      _ = tasks.sleep(forever)  // Returning would cancel the watch on the stages.
     },
   )
 
-  Journal.finish()
+  Journal.enter(:over)
   links
 }
 

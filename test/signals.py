@@ -61,6 +61,11 @@ for _ in range(30):
     report = report_of(runner, -signal.SIGTERM)
     assert "interrupted by SIGTERM" in report and "FAILED" not in report, report
 
+# A signal that comes as soon as the first stage has started still gets a report.
+for _ in range(30):
+    runner = start("kill -TERM $PPID; exec sleep 30", *["exec cat"] * 10)
+    assert "interrupted by SIGTERM" in report_of(runner, -signal.SIGTERM)
+
 # A command gets the time to clean up, and the run doesn't pass for a success.
 runner = start("sh -c 'trap \"sleep 0.3; echo tidied >&2; exit 0\" TERM; echo > ready;"
                " while :; do sleep 0.02; done'; true")
