@@ -8,6 +8,8 @@
 - **Is a stage that catches the broken pipe excused too?** Python and Node print an error and exit
   with 1. We excuse a stage that says "broken pipe" or "EPIPE" after its output was closed. One that
   fails without saying so is blamed if its reader succeeded, since it may have failed by itself.
+- **Is "what was passed along a link" what the reader was sent, or what it read?** We count what its
+  pipe accepted. A reader that leaves early may not have read the last 64 KB of that.
 
 ## Rules that must always hold
 1. A stage killed by a broken pipe is never blamed when its reader finished successfully.
@@ -17,4 +19,25 @@
 4. A run never looks successful if a stage failed, unless that stage only hit a broken pipe after
    its reader had left on purpose.
 5. The byte count for each link is exactly what was passed along it.
-6. My data goes through unchanged, and my pipeline ends whenever it would have ended in a shell.
+6. My data goes through unchanged, and each stage sees its input end and its reader leave, as it
+   would in a shell.
+
+## Other rules
+- Each stage is run by `/bin/sh -c`. A `|` inside one is that stage's own business, and isn't watched.
+- A shell reports signal N as exit code 128 + N, so the codes 129 to 159 count as those signals.
+- A missing command (126 or 127), or a kill from outside such as SIGKILL, is never put down to another
+  stage. A crash may be.
+- The first stage reads the runner's own input, and the last writes to its own output. Those aren't
+  links, so they have no byte count, and the report has no last data for stage 1.
+- If the runner's own reader leaves, that counts as leaving on purpose.
+- A stage's standard error is always a pipe. The stage runs on if nobody reads the runner's own.
+- The run is over when every stage has exited and every link has closed. A process that was left
+  behind isn't killed, but its standard error is closed then.
+- The report shows a cause's last 10 lines of errors, and its last 5 lines of data, or 64 bytes in hex.
+- SIGTERM, SIGHUP, SIGINT or SIGQUIT interrupts the run. Stages that fail from then on, or within the
+  100 ms before, aren't blamed. The runner waits for them, reports, and ends by that signal. A second
+  SIGINT, or a SIGTERM five seconds later, ends it with no report, and the stages' shells are killed
+  two seconds after that.
+- The stages are sent SIGHUP for a SIGHUP, and SIGTERM for the others. On a terminal, SIGINT and SIGQUIT
+  are taken to be from the keyboard, and aren't sent again.
+- Stages don't get the environment variables whose names begin with `STET_`.
