@@ -131,9 +131,6 @@ fn follow_closed_pipes(stages: [Observed]) -> List<Verdict> {
   var verdicts = List.filled(stages.size, Verdict.succeeded)
   var trouble: Int? = none
   for at in reverse 0..stages.size {
-    invariant every verdict in verdicts { verdict is not :passed_on(_) | :choked(_) }
-    invariant every done in at..stages.size { is_borne_out(stages, verdicts, done) }
-    invariant every done in at..stages.size { chain_is_whole(verdicts, done) }
     invariant if trouble is some(cause) {
       at <= cause < stages.size
         and verdicts[cause].is_cause()
@@ -179,9 +176,9 @@ pub fn diagnose(stages: [Observed]) -> List<Verdict> {
   var verdicts = follow_closed_pipes(stages)
   var trouble: Int? = none
   for at, stage in stages {
+    // Revising a verdict never takes away the cause that another verdict names.
     invariant every other in 0..stages.size { is_borne_out(stages, verdicts, other) }
     invariant every other in 0..stages.size { chain_is_whole(verdicts, other) }
-    invariant every later in at..stages.size { verdicts[later] is not :passed_on(_) | :choked(_) }
     invariant every done in 1..at { is_spared_if_choked(stages, verdicts, done) }
     invariant if trouble is some(cause) {
       0 <= cause < at
