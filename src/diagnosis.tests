@@ -23,6 +23,13 @@ test "failures with nothing between them are separate, and the earliest comes fi
   expect exit_code(stages) == 5
 }
 
+test "a writer that was cut off comes after its reader, even if it ended first" {
+  writer = Observed { status: :exited(23), output: :cut_while_idle, ended_at: 1s }
+  stages = [writer, Observed { status: :exited(9), ended_at: 2s }]
+  expect causes(stages, diagnose(stages)) == [1, 0]
+  expect exit_code(stages) == 9
+}
+
 expect causes([failed, failed], [:blamed, :blamed]) == [0, 1]
 expect diagnose([]) == []
 

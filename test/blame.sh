@@ -3,6 +3,9 @@
 set -e
 . "$(dirname "$0")/helpers.sh"
 
+# Like curl or wget, this survives SIGPIPE and exits with an error of its own.
+slow_download="trap '' PIPE; while echo row 2>/dev/null; do sleep 0.2; done; exit 23"
+
 # A download that dies halfway: the stages after it complain too.
 seq 200000 > numbers
 tar -czf archive.tgz numbers
@@ -39,6 +42,17 @@ says 'Its reader had already gone, but nothing shows that this is why.'
 # Two failures with no event between them.
 run 4 "$until_cut; exit 3" 'exit 4'
 says 'Likely culprit: stage 2'
+says 'nothing connects to the above: stage 1'
+
+# A writer that ends before the stage that took its reader away still comes after it.
+run 9 -q "trap '' PIPE; sleep 0.5; echo row 2>/dev/null || exit 23" 'exec <&-; sleep 1.5; exit 9'
+prints ''
+says 'Likely culprit: stage 2'
+says 'nothing connects to the above: stage 1'
+
+# So does one whose reader left on purpose.
+run 7 -q "$slow_download" 'head -n 1' 'cat; sleep 1.5; exit 7'
+prints row
 says 'nothing connects to the above: stage 1'
 
 # No pipe explains a missing command, even one that comes after an end of input.
