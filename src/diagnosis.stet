@@ -203,6 +203,19 @@ pub fn diagnose(stages: [Observed]) -> List<Verdict> {
   verdicts
 }
 
+// Whether the stage `first` may be listed ahead of the stage `second`, if both are causes.
+spec fn may_precede(stages: [Observed], verdicts: [Verdict], first: Int, second: Int) -> Bool {
+  if not (0 <= first < stages.size == verdicts.size and 0 <= second < stages.size) { return false }
+  ended_first = stages[first].ended_at <= stages[second].ended_at
+  if verdicts[second] != :blamed { return verdicts[first] == :blamed or ended_first }
+  if verdicts[first] != :blamed { return false }
+  if stages[second].output == :never_cut {
+    return stages[first].output == :never_cut and ended_first
+  }
+
+  stages[first].output == :never_cut or first >= second
+}
+
 // Returns the stages where trouble began: those that are blamed, and then the others, each in the
 // order in which they ended. So the first is the likely culprit, if any stage is blamed.
 pub fn causes(stages: [Observed], verdicts: [Verdict]) -> List<Int> {
@@ -210,6 +223,22 @@ pub fn causes(stages: [Observed], verdicts: [Verdict]) -> List<Int> {
   claim every at in result { 0 <= at < verdicts.size and verdicts[at].is_cause() }
   claim every at, verdict in verdicts {
     if verdict.is_cause() { result.has(at) }
+  }
+
+  claim every later in 0..result.size {
+    every earlier in 0..later {
+      may_precede(stages, verdicts, result[earlier], result[later])
+    }
+  }
+
+  // A stage whose output was cut is never ahead of a blamed stage further down the pipeline, since
+  // that one may have taken its reader away.
+  claim every later in 0..result.size {
+    every earlier in 0..later {
+      if stages[result[earlier]].output != :never_cut and result[earlier] < result[later] {
+        verdicts[result[later]] != :blamed
+      }
+    }
   }
 
   var found = List<Int>()
