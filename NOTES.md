@@ -21,6 +21,8 @@
 5. The byte count for each link is exactly what was passed along it.
 6. My data goes through unchanged, and each stage sees its input end and its reader leave, as it
    would in a shell.
+7. A stage is never named as a cause ahead of the blamed stage whose failure took its reader away,
+   whichever of them ended first.
 
 ## Other rules
 - Each stage is run by `/bin/sh -c`. A `|` inside one is that stage's own business, and isn't watched.

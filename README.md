@@ -49,8 +49,10 @@ gone until the runner has recorded that and closed a pipe.
   stage gave up with data undelivered.
 - A stage **choked** if it was given the end of its input before it failed, and that input came from
   a failed stage, directly or through stages that passed it on.
-- Any other failure is **blamed**. The earliest is the likely culprit, and the rest are listed as
-  separate.
+- Any other failure is **blamed**. First come the blamed stages whose output hadn't been cut when
+  they ended, the earliest first. Then come those whose output had been cut, the one nearest the end
+  of the pipeline first. The first of them all is the likely culprit, and the rest are listed as
+  separate. Unexplained broken pipes and interrupted stages follow them.
 
 It can't see whether a stage has read what's in its pipe. So one that fails for a reason of its own,
 after its cut-off input has ended, is taken to have choked. The report shows that stage's last
@@ -64,6 +66,8 @@ Proved, for any pipeline, given what was observed of each stage (src/diagnosis.s
   link had an end of input.
 - A stage isn't blamed for dying of SIGPIPE after its output was closed, or for exiting with 1 to 125
   after the end of input that a blamed stage cut off.
+- The causes are listed in the order above. A stage whose output was cut is never listed ahead of a
+  blamed stage further down the pipeline.
 - The diagnosis gives exit code 0 only if each stage succeeded, or showed a broken pipe after its
   output was closed. It does give 0 if each stage succeeded or died of SIGPIPE after that.
 
@@ -72,4 +76,4 @@ data kept for the report is the end of those bytes (src/tail.stet).
 
 Only tested, mostly by running real pipelines (test/): that events are observed and ordered rightly,
 that data passes unchanged, that the bytes counted are just those that the reader's pipe accepted,
-which cause is listed first, the report's wording, and the handling of signals.
+that the exit code is the first cause's, the report's wording, and the handling of signals.

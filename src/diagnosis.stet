@@ -216,8 +216,7 @@ spec fn may_precede(stages: [Observed], verdicts: [Verdict], first: Int, second:
   stages[first].output == :never_cut or first >= second
 }
 
-// Returns the stages where trouble began: those that are blamed, and then the others, each in the
-// order in which they ended. So the first is the likely culprit, if any stage is blamed.
+// Returns the stages where trouble began. The first is the likely culprit, if any stage is blamed.
 pub fn causes(stages: [Observed], verdicts: [Verdict]) -> List<Int> {
   require verdicts.size == stages.size
   claim every at in result { 0 <= at < verdicts.size and verdicts[at].is_cause() }
@@ -246,7 +245,14 @@ pub fn causes(stages: [Observed], verdicts: [Verdict]) -> List<Int> {
     if verdict.is_cause() { found.push(at) }
   }
 
-  found.sorted_by(at => (verdicts[at] != :blamed, stages[at].ended_at))
+  found.sorted_by(at => rank(stages[at], verdicts[at], at))
+}
+
+// Lower ranks are listed first. A stage whose output was cut may have failed because of that, and
+// can end before its reader does, so it's ranked by its place in the pipeline and not by time.
+fn rank(stage: Observed, verdict: Verdict, at: Size) -> (Int, Int, Duration) {
+  if verdict is not :blamed { return (2, 0, stage.ended_at) }
+  if stage.output is :never_cut { (0, 0, stage.ended_at) } else { (1, -at, 0s) }
 }
 
 // Returns the run's exit code, which is that of the first cause.

@@ -30,6 +30,20 @@ test "a writer that was cut off comes after its reader, even if it ended first" 
   expect exit_code(stages) == 9
 }
 
+test "uncut stages come first by time, then cut ones from the end, then those that aren't blamed" {
+  cut = Observed { ..failed, output: :cut_while_idle }
+  stages = [
+    Observed { status: :killed(13), ended_at: 0s },
+    fine,
+    Observed { ..failed, ended_at: 4s },
+    Observed { ..cut, ended_at: 1s },
+    Observed { ..cut, ended_at: 2s },
+    Observed { ..failed, ended_at: 3s },
+  ]
+
+  expect causes(stages, diagnose(stages)) == [5, 2, 4, 3, 0]
+}
+
 expect causes([failed, failed], [:blamed, :blamed]) == [0, 1]
 expect diagnose([]) == []
 
