@@ -34,6 +34,20 @@ never_says Separate
 run 5 'trap "" PIPE; yes 2> /dev/null' 'sleep 0.2; exit 5'
 says 'exited with 1 after losing its reader'
 
+# A slow one has lost its reader too, though all that it wrote had been delivered.
+run 9 -q "$slow_download" 'read x; echo $x; exit 9'
+prints row
+says 'exited with 23 after losing its reader, stage 2'
+never_says Separate
+
+# The same goes for each of several in a row.
+slow_filter="trap '' PIPE; while read x; do echo \$x 2>/dev/null || exit 5; done"
+run 9 -q "$slow_download" "$slow_filter" 'read x; exec <&-; sleep 1.5; exit 9'
+prints ''
+says 'exited with 5 after losing its reader, stage 3'
+says 'exited with 23 after losing its reader, stage 2'
+never_says Separate
+
 # A writer that fails by itself, after its reader has left on purpose.
 run 3 "echo a; $until_cut; exit 3" 'head -n 1'
 says 'Likely culprit: stage 1'
