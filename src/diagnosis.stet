@@ -13,7 +13,7 @@ pub data Observed {
 }
 
 // A stage's output is cut when its reader has gone, so that any further write fails.
-pub type Output = never_cut | cut_while_idle | cut_while_sending
+pub type Output = never_cut | cut_before_writing | cut_while_idle | cut_while_sending
 
 // A `cause` is the index of the stage where the trouble began.
 pub type Verdict =
@@ -76,6 +76,12 @@ spec fn showed_broken_pipe(stage: Observed) -> Bool {
   stage.output != :never_cut and (died_of_broken_pipe(stage) or stage.said_broken_pipe)
 }
 
+// The codes left out are those of a missing command and of the signals.
+spec fn gave_up_after_writing(stage: Observed) -> Bool {
+  stage.output is :cut_while_idle | :cut_while_sending
+    and stage.status is :exited(1..=125 | 128 | 160..=255)
+}
+
 // Whether the observed events bear out the verdict on the stage `at`.
 spec fn is_borne_out(stages: [Observed], verdicts: [Verdict], at: Int) -> Bool {
   if not (0 <= at < stages.size == verdicts.size) { return false }
@@ -92,6 +98,7 @@ spec fn is_borne_out(stages: [Observed], verdicts: [Verdict], at: Int) -> Bool {
       and verdicts[cause].is_cause()
       and every later in cause + 1..at + 1 { stages[later].was_given_end_of_input }
     :lost_reader(cause) => not succeeded
+      and (showed_broken_pipe(stages[at]) or gave_up_after_writing(stages[at]))
       and at < cause < stages.size
       and verdicts[cause].is_cause()
       and every earlier in at..cause { stages[earlier].output != :never_cut }
@@ -115,6 +122,16 @@ spec fn is_spared_if_choked(stages: [Observed], verdicts: [Verdict], at: Int) ->
   }
 }
 
+spec fn is_spared_if_reader_failed(stages: [Observed], verdicts: [Verdict], at: Int) -> Bool {
+  if not (0 <= at < stages.size - 1 and stages.size == verdicts.size) { return false }
+  reader_failed = stages[at + 1].status != :exited(0) and verdicts[at + 1] != :reader_left
+  if reader_failed and gave_up_after_writing(stages[at]) and not stages[at].was_interrupted {
+    verdicts[at] is :lost_reader(_)
+  } else {
+    true
+  }
+}
+
 // A chain of lost readers runs right up to its cause, so no cut-off input can reach that stage.
 spec fn chain_is_whole(verdicts: [Verdict], at: Int) -> Bool {
   if not 0 <= at < verdicts.size { return false }
@@ -125,6 +142,7 @@ spec fn chain_is_whole(verdicts: [Verdict], at: Int) -> Bool {
 fn follow_closed_pipes(stages: [Observed]) -> List<Verdict> {
   claim result.size == stages.size
   claim every at in 0..stages.size { is_borne_out(stages, result, at) }
+  claim every at in 0..stages.size - 1 { is_spared_if_reader_failed(stages, result, at) }
   claim every at in 0..stages.size { chain_is_whole(result, at) }
   claim every verdict in result { verdict is not :passed_on(_) | :choked(_) }
 
@@ -172,6 +190,9 @@ pub fn diagnose(stages: [Observed]) -> List<Verdict> {
 
   // Nor is a stage blamed for an ordinary error once its cut-off input had ended.
   claim every at in 1..stages.size { is_spared_if_choked(stages, result, at) }
+
+  // A stage that had written, and gave up once a failure had cut its output, lost its reader.
+  claim every at in 0..stages.size - 1 { is_spared_if_reader_failed(stages, result, at) }
 
   var verdicts = follow_closed_pipes(stages)
   var trouble: Int? = none

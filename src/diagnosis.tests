@@ -24,14 +24,14 @@ test "failures with nothing between them are separate, and the earliest comes fi
 }
 
 test "a writer that was cut off comes after its reader, even if it ended first" {
-  writer = Observed { status: :exited(23), output: :cut_while_idle, ended_at: 1s }
+  writer = Observed { status: :exited(23), output: :cut_before_writing, ended_at: 1s }
   stages = [writer, Observed { status: :exited(9), ended_at: 2s }]
   expect causes(stages, diagnose(stages)) == [1, 0]
   expect exit_code(stages) == 9
 }
 
 test "uncut stages come first by time, then cut ones from the end, then those that aren't blamed" {
-  cut = Observed { ..failed, output: :cut_while_idle }
+  cut = Observed { ..failed, output: :cut_before_writing }
   stages = [
     Observed { status: :killed(13), ended_at: 0s },
     fine,

@@ -7,6 +7,7 @@ import net { ConnId, Net }
 import tasks
 import ./journal { Journal, record }
 import ./tail { Tail }
+import ./timeline { Written }
 
 // This is what a pipe holds, unless a stage enlarges it.
 pub const pipe_bytes = 64 << 10
@@ -24,7 +25,7 @@ pub fn Link.relay(self) -> Tail {
   ending = tasks.cancel_when(() => @pump(edit sent), () => { _ = Net.wait_for_close(@sink) })
   match ending {
     :end_of_output => @pass_on_end()
-    :reader_gone(had_more) => @cut_writer(had_more)
+    :reader_gone(had_more) => @cut_writer(sent, had_more)
   }
 
   Net.close(@source)
@@ -61,7 +62,7 @@ fn Link.pass_on_end(self) {
   record(@writer + 1, if is_reader_there { :given_end_of_input } else { :closed_input })
 }
 
-fn Link.cut_writer(self, had_more: Bool) {
+fn Link.cut_writer(self, sent: Tail, had_more: Bool) {
   record(@writer + 1, :closed_input)
 
   // A writer that has already closed its side can't be hurt by the cut. That only shows behind the
@@ -75,7 +76,15 @@ fn Link.cut_writer(self, had_more: Bool) {
     }
   }
 
-  record(@writer, :output_cut(had_more or not discarded.is_empty()))
+  written: Written = if had_more or not discarded.is_empty() {
+    :some_undelivered
+  } else if sent.total > 0 {
+    :all_delivered
+  } else {
+    :nothing
+  }
+
+  record(@writer, :output_cut(written))
 }
 
 // The last stage writes straight to the runner's own `output`, so no link sees that reader go. Call
@@ -83,5 +92,5 @@ fn Link.cut_writer(self, had_more: Bool) {
 pub fn notice_outside_cut(stage: Int, output: ConnId?) {
   conn = output else return
   is_closed = tasks.limit_waits(10ms, () => Net.wait_for_close(conn)) is :closed
-  if is_closed and not Journal.is_cut(stage) { record(stage, :output_cut(false)) }
+  if is_closed and not Journal.is_cut(stage) { record(stage, :output_cut(:nothing)) }
 }

@@ -47,8 +47,8 @@ fn describe_stage_event(event: StageEvent) -> Text {
     :closed_output => "closed its output"
     :given_end_of_input => "was given the end of its input"
     :closed_input => "closed its input"
-    :output_cut(true) => "had its output cut, with data still to deliver"
-    :output_cut(false) => "had its output cut"
+    :output_cut(:some_undelivered) => "had its output cut, with data still to deliver"
+    :output_cut(:nothing | :all_delivered) => "had its output cut"
     :said_broken_pipe => "complained of a broken pipe"
     :stopped(signal) => "was stopped by {status.signal_name(signal)}"
     :ended(ending) => ending.describe()

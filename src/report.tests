@@ -29,7 +29,7 @@ test "a report has the culprit, its chain, and each separate failure" {
     ["", "line 2: no number\n", "", "starting\ntoo few rows\n", ""],
     [
       (1, :ended(:exited(2))),
-      (0, :output_cut(true)),
+      (0, :output_cut(:some_undelivered)),
       (0, :ended(:killed(13))),
       (2, :given_end_of_input),
       (2, :ended(:exited(0))),
@@ -76,7 +76,7 @@ test "the events are listed in order" {
     ["a", "b"],
     [""],
     ["", ""],
-    [(1, :closed_input), (0, :output_cut(true)), (0, :ended(:killed(13)))],
+    [(1, :closed_input), (0, :output_cut(:some_undelivered)), (0, :ended(:killed(13)))],
   )
   expect render_events(run) == """
     Events:
@@ -105,8 +105,11 @@ test "any run can be reported" (first: Observed, second: Observed, third: Observ
   var events = List<(Int, StageEvent)>()
   for at, stage in [first, second, third] {
     if stage.was_given_end_of_input { events.push((at, :given_end_of_input)) }
-    if stage.output is not :never_cut {
-      events.push((at, :output_cut(stage.output is :cut_while_sending)))
+    match stage.output {
+      :never_cut => {}
+      :cut_before_writing => events.push((at, :output_cut(:nothing)))
+      :cut_while_idle => events.push((at, :output_cut(:all_delivered)))
+      :cut_while_sending => events.push((at, :output_cut(:some_undelivered)))
     }
 
     if stage.said_broken_pipe { events.push((at, :said_broken_pipe)) }

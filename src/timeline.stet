@@ -13,10 +13,13 @@ pub type StageEvent =
   | closed_output
   | given_end_of_input  // The runner closed its input, having passed on all that there was.
   | closed_input
-  | output_cut(was_sending: Bool)  // The runner closed its output, since its reader had gone.
+  | output_cut(Written)  // The runner closed its output, since its reader had gone.
   | said_broken_pipe
   | stopped(SignalNumber)
   | ended(Status)
+
+// What the runner had seen of a stage's output when it was cut. It sees none of the last stage's.
+pub type Written = nothing | all_delivered | some_undelivered
 
 // A signal to the whole process group can end a stage just before the runner notices its own copy.
 const signal_lag = 100ms
@@ -46,8 +49,12 @@ pub fn observe(entries: [Entry], index: Int) -> Observed? {
     match event {
       // What's done to a stage's pipes after it has ended can't be why it ended.
       :given_end_of_input => if not has_ended { seen.was_given_end_of_input = true }
-      :output_cut(was_sending) => if not has_ended {
-        seen.output = if was_sending { :cut_while_sending } else { :cut_while_idle }
+      :output_cut(written) => if not has_ended {
+        seen.output = match written {
+          :nothing => :cut_before_writing
+          :all_delivered => :cut_while_idle
+          :some_undelivered => :cut_while_sending
+        }
       }
 
       // A stage's last words may only be read after its exit has been seen.

@@ -18,15 +18,16 @@ expect observe_alone([:started(7), :stopped(19), failure])
 test "an end of input or a cut only counts before the exit" {
   expect observe_alone([:given_end_of_input, failure]).was_given_end_of_input
   expect not observe_alone([failure, :given_end_of_input]).was_given_end_of_input
-  expect observe_alone([:output_cut(true), failure]).output == :cut_while_sending
-  expect observe_alone([:output_cut(false), failure]).output == :cut_while_idle
-  expect observe_alone([failure, :output_cut(true)]).output == :never_cut
+  expect observe_alone([:output_cut(:some_undelivered), failure]).output == :cut_while_sending
+  expect observe_alone([:output_cut(:all_delivered), failure]).output == :cut_while_idle
+  expect observe_alone([:output_cut(:nothing), failure]).output == :cut_before_writing
+  expect observe_alone([failure, :output_cut(:some_undelivered)]).output == :never_cut
 }
 
 test "a complaint of a broken pipe only counts after the cut" {
-  expect observe_alone([:output_cut(false), :said_broken_pipe, failure]).said_broken_pipe
-  expect observe_alone([:output_cut(false), failure, :said_broken_pipe]).said_broken_pipe
-  expect not observe_alone([:said_broken_pipe, :output_cut(false), failure]).said_broken_pipe
+  expect observe_alone([:output_cut(:nothing), :said_broken_pipe, failure]).said_broken_pipe
+  expect observe_alone([:output_cut(:nothing), failure, :said_broken_pipe]).said_broken_pipe
+  expect not observe_alone([:said_broken_pipe, :output_cut(:nothing), failure]).said_broken_pipe
 }
 
 test "another stage's events change nothing" (other: StageEvent) {
