@@ -29,6 +29,8 @@
 - A shell reports signal N as exit code 128 + N, so the codes 129 to 159 count as those signals.
 - A missing command (126 or 127), or a kill from outside such as SIGKILL, is never put down to another
   stage. A crash may be.
+- A stage that's interrupted, and shows no broken pipe, is listed as interrupted even if it had
+  written and its reader had failed.
 - The first stage reads the runner's own input, and the last writes to its own output. Those aren't
   links, so they have no byte count, and the report has no last data for stage 1.
 - If the runner's own reader leaves, that counts as leaving on purpose.

@@ -45,8 +45,10 @@ The runner holds a pipe on each side of every link, so a stage can't learn that 
 gone until the runner has recorded that and closed a pipe.
 
 - A stage **lost its reader** if its output was closed, and it then died of SIGPIPE or complained of a
-  broken pipe. That's no failure if the reader succeeded. If the reader failed, it's enough that the
-  stage gave up with data undelivered.
+  broken pipe. That's no failure if the reader succeeded.
+- If the reader failed, or had lost its own reader to a failure, no complaint is needed. It's enough
+  that the stage had written at least one byte before the cut, whether or not that was passed on,
+  and exited with an ordinary error after it. A missing command, a crash or a kill isn't one.
 - A stage **choked** if it was given the end of its input before it failed, and that input came from
   a failed stage, directly or through stages that passed it on.
 - Any other failure is **blamed**. First come the blamed stages whose output hadn't been cut when
@@ -58,6 +60,14 @@ It can't see whether a stage has read what's in its pipe. So one that fails for 
 after its cut-off input has ended, is taken to have choked. The report shows that stage's last
 message, so that you can check.
 
+Nor can it see a write fail, so the rule for a writer that doesn't complain is a guess, which can be
+wrong in both directions:
+- A stage that had written, and then fails for a reason of its own after its reader has failed, is
+  taken to have lost its reader. Its last message is shown too.
+- A stage that had written nothing is listed as a separate failure, since it may have been refused
+  its password. But it may only have failed at its first write, as `wget -qO-` does in front of a
+  stage that fails at once.
+
 ## What's proved, and what's tested
 
 Proved, for any pipeline, given what was observed of each stage (src/diagnosis.stet):
@@ -66,6 +76,9 @@ Proved, for any pipeline, given what was observed of each stage (src/diagnosis.s
   link had an end of input.
 - A stage isn't blamed for dying of SIGPIPE after its output was closed, or for exiting with 1 to 125
   after the end of input that a blamed stage cut off.
+- A stage that had written, and exited with an ordinary error after the cut, lost its reader if that
+  reader failed or lost its own to a failure, unless the stage was interrupted. No other stage is
+  said to have lost its reader unless it showed a broken pipe.
 - The causes are listed in the order above. A stage whose output was cut is never listed ahead of a
   blamed stage further down the pipeline.
 - The diagnosis gives exit code 0 only if each stage succeeded, or showed a broken pipe after its

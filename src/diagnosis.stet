@@ -13,7 +13,7 @@ pub data Observed {
 }
 
 // A stage's output is cut when its reader has gone, so that any further write fails.
-pub type Output = never_cut | cut_before_writing | cut_while_idle | cut_while_sending
+pub type Output = never_cut | cut_before_writing | cut_after_writing
 
 // A `cause` is the index of the stage where the trouble began.
 pub type Verdict =
@@ -43,7 +43,7 @@ fn Observed.hit_closed_output(self) -> Bool {
 
 // This evidence is weaker, so it can connect two failures, but never makes a run succeed.
 fn Observed.may_have_hit_closed_output(self) -> Bool {
-  @output is :cut_while_sending and symptom(@status) is :error
+  @output is :cut_after_writing and symptom(@status) is :error
 }
 
 // `reader_trouble` is the cause of the reader's failure, or none if it didn't really fail.
@@ -78,8 +78,7 @@ spec fn showed_broken_pipe(stage: Observed) -> Bool {
 
 // The codes left out are those of a missing command and of the signals.
 spec fn gave_up_after_writing(stage: Observed) -> Bool {
-  stage.output is :cut_while_idle | :cut_while_sending
-    and stage.status is :exited(1..=125 | 128 | 160..=255)
+  stage.output == :cut_after_writing and stage.status is :exited(1..=125 | 128 | 160..=255)
 }
 
 // Whether the observed events bear out the verdict on the stage `at`.

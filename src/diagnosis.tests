@@ -2,7 +2,7 @@ const fine = Observed { status: :exited(0) }
 const fine_at_end = Observed { status: :exited(0), was_given_end_of_input: true }
 const failed = Observed { status: :exited(3) }
 const failed_at_end = Observed { status: :exited(4), was_given_end_of_input: true }
-const piped = Observed { status: :killed(13), output: :cut_while_sending }
+const piped = Observed { status: :killed(13), output: :cut_after_writing }
 
 test "a reader may leave early, however many stages that ends" {
   expect diagnose([piped, piped, fine]) == [:reader_left, :reader_left, :succeeded]
@@ -64,15 +64,21 @@ test "cut-off input can explain a crash" {
 }
 
 test "a stage that catches the broken pipe is excused only if it says so" {
-  silent = Observed { status: :exited(1), output: :cut_while_sending }
+  silent = Observed { status: :exited(1), output: :cut_after_writing }
   expect diagnose([Observed { ..silent, said_broken_pipe: true }, fine])[0] == :reader_left
   expect diagnose([silent, fine])[0] == :blamed
   expect diagnose([silent, piped, fine])[0] == :blamed
 }
 
-test "a silent stage is tied to its reader's failure only if it was still sending" {
-  expect diagnose([Observed { ..failed, output: :cut_while_sending }, failed])[0] == :lost_reader(1)
-  expect diagnose([Observed { ..failed, output: :cut_while_idle }, failed])[0] == :blamed
+test "a silent stage is tied to its reader's failure only if it had written" {
+  expect diagnose([Observed { ..failed, output: :cut_after_writing }, failed])[0] == :lost_reader(1)
+  expect diagnose([Observed { ..failed, output: :cut_before_writing }, failed])[0] == :blamed
+}
+
+test "having written doesn't tie a crash or an interrupted stage to its reader's failure" {
+  writer = Observed { ..failed, output: :cut_after_writing }
+  expect diagnose([Observed { ..writer, status: :killed(11) }, failed])[0] == :blamed
+  expect diagnose([Observed { ..writer, was_interrupted: true }, failed])[0] == :interrupted
 }
 
 test "some other broken pipe isn't blamed if the reader succeeded, but fails the run" {

@@ -108,8 +108,7 @@ test "any run can be reported" (first: Observed, second: Observed, third: Observ
     match stage.output {
       :never_cut => {}
       :cut_before_writing => events.push((at, :output_cut(:nothing)))
-      :cut_while_idle => events.push((at, :output_cut(:all_delivered)))
-      :cut_while_sending => events.push((at, :output_cut(:some_undelivered)))
+      :cut_after_writing => events.push((at, :output_cut(:some_undelivered)))
     }
 
     if stage.said_broken_pipe { events.push((at, :said_broken_pipe)) }

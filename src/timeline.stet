@@ -50,11 +50,7 @@ pub fn observe(entries: [Entry], index: Int) -> Observed? {
       // What's done to a stage's pipes after it has ended can't be why it ended.
       :given_end_of_input => if not has_ended { seen.was_given_end_of_input = true }
       :output_cut(written) => if not has_ended {
-        seen.output = match written {
-          :nothing => :cut_before_writing
-          :all_delivered => :cut_while_idle
-          :some_undelivered => :cut_while_sending
-        }
+        seen.output = if written is :nothing { :cut_before_writing } else { :cut_after_writing }
       }
 
       // A stage's last words may only be read after its exit has been seen.

@@ -18,8 +18,8 @@ expect observe_alone([:started(7), :stopped(19), failure])
 test "an end of input or a cut only counts before the exit" {
   expect observe_alone([:given_end_of_input, failure]).was_given_end_of_input
   expect not observe_alone([failure, :given_end_of_input]).was_given_end_of_input
-  expect observe_alone([:output_cut(:some_undelivered), failure]).output == :cut_while_sending
-  expect observe_alone([:output_cut(:all_delivered), failure]).output == :cut_while_idle
+  expect observe_alone([:output_cut(:some_undelivered), failure]).output == :cut_after_writing
+  expect observe_alone([:output_cut(:all_delivered), failure]).output == :cut_after_writing
   expect observe_alone([:output_cut(:nothing), failure]).output == :cut_before_writing
   expect observe_alone([failure, :output_cut(:some_undelivered)]).output == :never_cut
 }
