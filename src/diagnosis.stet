@@ -77,8 +77,16 @@ spec fn showed_broken_pipe(stage: Observed) -> Bool {
 }
 
 // The codes left out are those of a missing command and of the signals.
+spec fn exited_with_ordinary_error(stage: Observed) -> Bool {
+  stage.status is :exited(1..=125 | 128 | 160..=255)
+}
+
+spec fn ended_on_broken_pipe(stage: Observed) -> Bool {
+  showed_broken_pipe(stage) and (died_of_broken_pipe(stage) or exited_with_ordinary_error(stage))
+}
+
 spec fn gave_up_after_writing(stage: Observed) -> Bool {
-  stage.output == :cut_after_writing and stage.status is :exited(1..=125 | 128 | 160..=255)
+  stage.output == :cut_after_writing and exited_with_ordinary_error(stage)
 }
 
 // Whether the observed events bear out the verdict on the stage `at`.
@@ -180,11 +188,9 @@ pub fn diagnose(stages: [Observed]) -> List<Verdict> {
   // A stage is only tied to a cause by events on every link between them.
   claim every at in 0..stages.size { is_borne_out(stages, result, at) }
 
-  // A stage that died because its output was cut is never a cause.
+  // A stage that died because its output was cut, or complained of that and gave up, isn't a cause.
   claim every at in 0..stages.size {
-    if died_of_broken_pipe(stages[at]) and stages[at].output != :never_cut {
-      result[at] is :reader_left | :lost_reader(_)
-    }
+    if ended_on_broken_pipe(stages[at]) { result[at] is :reader_left | :lost_reader(_) }
   }
 
   // Nor is a stage blamed for an ordinary error once its cut-off input had ended.
@@ -282,10 +288,8 @@ pub fn exit_code(stages: [Observed]) -> u8 {
     every stage in stages { stage.status == :exited(0) or showed_broken_pipe(stage) }
   }
 
-  // Readers that leave early don't fail a run.
-  claim if every stage in stages {
-    stage.status == :exited(0) or (died_of_broken_pipe(stage) and stage.output != :never_cut)
-  } {
+  // Readers that leave early don't fail a run, whether their writers die or complain.
+  claim if every stage in stages { stage.status == :exited(0) or ended_on_broken_pipe(stage) } {
     result == 0
   }
 

@@ -1,0 +1,41 @@
+#!/bin/sh
+# A stage that reports a broken pipe in its own words doesn't fail a run whose reader left on
+# purpose. The same words excuse nothing at any other time.
+set -e
+. "$(dirname "$0")/helpers.sh"
+
+# excused WRITER tries it in front of another stage, and in front of the runner's own reader.
+excused() {
+  run 0 "$1" 'head -c 1'
+  never_says whichstage
+  { code=0; "$PROGRAM" "$1" 2> err || code=$?; echo $code > code; } | head -c 1 > out
+  [ "$(cat code)" = 0 ] || fail "$1: exited with $(cat code) when the runner's reader left"
+}
+
+# Real programs, since it's their wording that matters.
+head -c 3000000 /dev/urandom > data
+export LC_ALL=C
+excused 'yes | xargs -n 1 echo'
+excused 'find data -exec cat {} +'
+excused 'tar -czf - data'
+excused "python3 -c \"import subprocess; subprocess.run(['yes'], check=True)\""
+excused "python3 -c \"import subprocess; subprocess.run('yes; exit', shell=True, check=True)\""
+
+for phrase in 'Broken pipe' 'broken pipe' ' EPIPE' 'signal 13' SIGPIPE 'status 141' \
+  'Failure writing output'; do
+  complain="printf 'job: $phrase' >&2"
+  excused "echo a; $until_cut; $complain; exit 3"
+
+  # If the reader failed, it's a link to that failure, even for a stage that had written nothing.
+  run 9 "$until_cut; $complain; exit 3" 'exit 9'
+  says 'exited with 3 after losing its reader, stage 2'
+
+  # It's said before the cut, or there's no cut.
+  run 3 "$complain; until [ -s err ]; do sleep 0.02; done; echo a; $until_cut; exit 3" 'head -n 1'
+  run 3 "echo a; $complain; exit 3" cat
+done
+
+# Words that only resemble those don't hide a failure.
+for message in sigpipe 'Signal 13' 'failure writing output' 'signal 137' 'status 1410'; do
+  run 3 "echo a; $until_cut; echo 'job: $message' >&2; exit 3" 'head -n 1'
+done
