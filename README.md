@@ -56,7 +56,22 @@ gone until the runner has recorded that and closed a pipe.
   of the pipeline first. The first of them all is the likely culprit, and the rest are listed as
   separate. Unexplained broken pipes and interrupted stages follow them.
 
-It can't see whether a stage has read what's in its pipe. So one that fails for a reason of its own,
+A complaint of a broken pipe is one of these phrases, exactly as written, on the stage's standard
+error after its output was cut:
+
+| Phrase | Used by |
+|-|-|
+| `Broken pipe`, `broken pipe` | most programs |
+| `EPIPE`, after a space | Node |
+| `signal 13` | `xargs`, `find -exec` |
+| `SIGPIPE` | Python's `subprocess` |
+| `status 141` | `tar -z` |
+| `Failure writing output` | `curl -sS` |
+
+A longer number, as in `signal 137`, doesn't count. A stage that exits with an error and uses none of
+these phrases is still blamed when its reader succeeded, as `wget -qO-` is in front of `head`.
+
+The runner can't see whether a stage has read what's in its pipe. So one that fails for a reason of its own,
 after its cut-off input has ended, is taken to have choked. The report shows that stage's last
 message, so that you can check.
 
@@ -74,19 +89,22 @@ Proved, for any pipeline, given what was observed of each stage (src/diagnosis.s
 - A stage killed by a broken pipe is never blamed when its reader finished successfully.
 - A failure is only put down to another stage if every link between them had a closed pipe, or every
   link had an end of input.
-- A stage isn't blamed for dying of SIGPIPE after its output was closed, or for exiting with 1 to 125
-  after the end of input that a blamed stage cut off.
+- Once its output was closed, a stage isn't blamed for dying of SIGPIPE, or for complaining of a
+  broken pipe and exiting with an ordinary error.
+- A stage isn't blamed for exiting with 1 to 125 after the end of input that a blamed stage cut off.
 - A stage that had written, and exited with an ordinary error after the cut, lost its reader if that
   reader failed or lost its own to a failure, unless the stage was interrupted. No other stage is
   said to have lost its reader unless it showed a broken pipe.
 - The causes are listed in the order above. A stage whose output was cut is never listed ahead of a
   blamed stage further down the pipeline.
 - The diagnosis gives exit code 0 only if each stage succeeded, or showed a broken pipe after its
-  output was closed. It does give 0 if each stage succeeded or died of SIGPIPE after that.
+  output was closed. It does give 0 if each stage succeeded, or after that died of SIGPIPE, or
+  complained and exited with an ordinary error.
 
 It's also proved that a link's count grows by exactly the bytes that are added to it, and that the
 data kept for the report is the end of those bytes (src/tail.stet).
 
 Only tested, mostly by running real pipelines (test/): that events are observed and ordered rightly,
-that data passes unchanged, that the bytes counted are just those that the reader's pipe accepted,
-that the exit code is the first cause's, the report's wording, and the handling of signals.
+whether a stage had written, which messages count as complaints, that data passes unchanged, that
+the bytes counted are just those that the reader's pipe accepted, that the exit code is the first
+cause's, the report's wording, and the handling of signals.

@@ -5,8 +5,16 @@ import ./journal { Journal, record }
 import ./link { pipe_bytes }
 import ./tail { Tail }
 
-// How C, Python, Ruby, Rust, Go, Java and Node word a write to a closed pipe.
-const broken_pipe_phrases: List<Text> = ["Broken pipe", "broken pipe", " EPIPE"]
+// How programs word a write to a closed pipe. README.md lists these for the user.
+const broken_pipe_phrases: List<Text> = [
+  "Broken pipe",             // C, Python, Ruby, Rust and Java
+  "broken pipe",             // Go
+  " EPIPE",                  // Node
+  "signal 13",               // xargs and find, of a command that they ran
+  "SIGPIPE",                 // Python, of a command that it ran
+  "status 141",              // tar, of its compressor
+  "Failure writing output",  // curl
+]
 
 // By default, Linux lets a stage enlarge a pipe up to this size.
 const largest_pipe_bytes = 1 << 20
@@ -52,16 +60,31 @@ fn ErrorStream.hear(self, edit heard: Tail, chunk: [u8]) {
 // Whether a phrase ends in `chunk`. It may begin in the bytes that came `before`.
 fn mentions_broken_pipe(before: [u8], chunk: [u8]) -> Bool {
   broken_pipe_phrases.any(
-    phrase => concat([before.last_items(phrase.size - 1), chunk]).contains(phrase)
+    phrase => has_phrase(concat([before.last_items(phrase.size - 1), chunk]), phrase)
   )
+}
+
+// A phrase that ends in a number needs just that number, since "signal 137" is no broken pipe.
+fn has_phrase(text: [u8], phrase: [u8]) -> Bool {
+  var rest = text
+  while rest.cut_bytes(phrase) is (_, some(after)) {
+    is_longer_number = phrase.last() is some('0'..='9') and after.first() is some('0'..='9')
+    if not is_longer_number { return true }
+    rest = after
+  }
+
+  false
 }
 
 expect mentions_broken_pipe("", "Error: write EPIPE\n")
 expect not mentions_broken_pipe("", "CODEPIPELINE failed\n")
 expect not mentions_broken_pipe("Error: write EPIPE", "\n")
+expect not mentions_broken_pipe("", "killed by signal 137\n")
+expect mentions_broken_pipe("", "killed by signal 137\nkilled by signal 13\n")
+expect mentions_broken_pipe("", "Broken pipe50% done")
 
 test "a phrase is found wherever the reads divide it" {
-  message = "Broken pipe"
+  message = each(broken_pipe_phrases)
   at = each(0..message.size)
   expect mentions_broken_pipe(message[..at], message[at..])
 }
