@@ -1,22 +1,18 @@
 # Notes
 
 ## Open questions
-- **What if the pipe that broke wasn't the stage's output?** SPEC.md says that a stage killed by a
-  broken pipe is never blamed when its reader finished successfully. But a dump that dies on its
-  database socket leaves a `gzip` that succeeds on half the data. Such a stage isn't blamed, but the
-  run still fails, with 141, and the report says why.
-- **Is a stage that catches the broken pipe excused too?** Python and Node print an error and exit
-  with 1. We excuse a stage that says "broken pipe" or "EPIPE" after its output was closed. One that
-  fails without saying so is blamed if its reader succeeded, since it may have failed by itself.
-- **Is "what was passed along a link" what the reader was sent, or what it read?** We count what its
-  pipe accepted. A reader that leaves early may not have read the last 64 KB of that.
+- **Does `signal 137` count as the phrase `signal 13`?** We say no, and the same for `status 1410`.
+  It names another signal, so by rule 4 it mustn't excuse a failure.
+- **Has an interrupted stage lost its reader, if it had written, exited with an ordinary error after
+  the cut, and its reader failed?** We list it as interrupted unless it showed a broken pipe, since
+  the request to stop is the likelier reason. It isn't blamed either way.
 
 ## Rules that must always hold
 1. A stage killed by a broken pipe is never blamed when its reader finished successfully.
 2. A failure is only put down to another stage if a closed pipe or an end of input was seen on every
    link between them. Any other failure is reported separately.
 3. A stage that only choked on cut-off input, or lost its reader, isn't named as the culprit.
-4. A run never looks successful if a stage failed, unless that stage only hit a broken pipe after
+4. A run never looks successful if a stage failed, unless that stage showed a broken pipe after
    its reader had left on purpose.
 5. The byte count for each link is exactly what was passed along it.
 6. My data goes through unchanged, and each stage sees its input end and its reader leave, as it
@@ -26,11 +22,13 @@
 
 ## Other rules
 - Each stage is run by `/bin/sh -c`. A `|` inside one is that stage's own business, and isn't watched.
+- A stage that's killed by some other broken pipe than its output, such as a database socket, isn't
+  blamed if its reader succeeded. But the run still fails, with 141, and the report says why.
+- What was passed along a link is what the reader's pipe accepted. A reader that leaves early may not
+  have read the last 64 KB of that.
 - A shell reports signal N as exit code 128 + N, so the codes 129 to 159 count as those signals.
 - A missing command (126 or 127), or a kill from outside such as SIGKILL, is never put down to another
   stage. A crash may be.
-- A stage that's interrupted, and shows no broken pipe, is listed as interrupted even if it had
-  written and its reader had failed.
 - The first stage reads the runner's own input, and the last writes to its own output. Those aren't
   links, so they have no byte count, and the report has no last data for stage 1.
 - If the runner's own reader leaves, that counts as leaving on purpose.
