@@ -71,9 +71,9 @@ error after its output was cut:
 A longer number, as in `signal 137`, doesn't count. A stage that exits with an error and uses none of
 these phrases is still blamed when its reader succeeded, as `wget -qO-` is in front of `head`.
 
-The runner can't see whether a stage has read what's in its pipe. So one that fails for a reason of its own,
-after its cut-off input has ended, is taken to have choked. The report shows that stage's last
-message, so that you can check.
+The runner can't see whether a stage has read what's in its pipe. So one that fails for a reason of
+its own, after its cut-off input has ended, is taken to have choked. The report shows that stage's
+last message, so that you can check.
 
 Nor can it see a write fail, so the rule for a writer that doesn't complain is a guess, which can be
 wrong in both directions:
@@ -92,9 +92,9 @@ Proved, for any pipeline, given what was observed of each stage (src/diagnosis.s
 - Once its output was closed, a stage isn't blamed for dying of SIGPIPE, or for complaining of a
   broken pipe and exiting with an ordinary error.
 - A stage isn't blamed for exiting with 1 to 125 after the end of input that a blamed stage cut off.
-- A stage that had written, and exited with an ordinary error after the cut, lost its reader if that
-  reader failed or lost its own to a failure, unless the stage was interrupted. No other stage is
-  said to have lost its reader unless it showed a broken pipe.
+- A stage that had written, and exited with an ordinary error after the cut, lost its reader, unless
+  it was interrupted, or that reader succeeded or was excused because its own reader left on purpose.
+  No other stage is said to have lost its reader unless it showed a broken pipe.
 - The causes are listed in the order above. A stage whose output was cut is never listed ahead of a
   blamed stage further down the pipeline.
 - The diagnosis gives exit code 0 only if each stage succeeded, or showed a broken pipe after its
