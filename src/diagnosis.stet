@@ -27,7 +27,13 @@ pub type Verdict =
   | interrupted
 
 // Whether trouble began at this stage.
-pub fn Verdict.is_cause(self) -> Bool { self is :blamed | :stray_broken_pipe | :interrupted }
+pub fn Verdict.is_cause(self) -> Bool {
+  // The other claims use this, so it needs its own.
+  claim result
+    == (self is not :succeeded | :reader_left | :passed_on(_) | :choked(_) | :lost_reader(_))
+
+  self is :blamed | :stray_broken_pipe | :interrupted
+}
 
 pub fn Verdict.cause(self) -> Int? {
   match self {
@@ -247,7 +253,7 @@ pub fn causes(stages: [Observed], verdicts: [Verdict]) -> List<Int> {
   require verdicts.size == stages.size
   claim every at in result { 0 <= at < verdicts.size and verdicts[at].is_cause() }
   claim every at, verdict in verdicts {
-    if verdict.is_cause() { result.has(at) }
+    if verdict.is_cause() { result.count_of(at) == 1 }
   }
 
   claim every later in 0..result.size {
@@ -283,6 +289,18 @@ fn rank(stage: Observed, verdict: Verdict, at: Size) -> (Int, Int, Duration) {
 
 // Returns the run's exit code, which is that of the first cause.
 pub fn exit_code(stages: [Observed]) -> u8 {
+  claim match causes(stages, diagnose(stages)).first() {
+    some(cause) => result == stages[cause].status.exit_code()
+    none => result == 0
+  }
+
+  // If any stage is blamed, the run fails with a blamed stage's code, whatever else went wrong.
+  claim if diagnose(stages).has(:blamed) {
+    result != 0 and any at in 0..stages.size {
+      diagnose(stages)[at] == :blamed and result == stages[at].status.exit_code()
+    }
+  }
+
   // A run only looks successful if each stage did succeed, or showed that its reader had gone.
   claim if result == 0 {
     every stage in stages { stage.status == :exited(0) or showed_broken_pipe(stage) }

@@ -35,6 +35,11 @@ fn print_report(run: Run, options: Options) {
 }
 
 fn main() -> u8 {
+  // The exit code is the diagnosis of the run that took place, and a failure is always reported.
+  claim every runner.run_pipeline returned run { result == diagnosis.exit_code(run.stages()) }
+  claim if result != 0 { print_report called or runner.run_pipeline never returned _ }
+  claim if runner.run_pipeline failed _ { result == 125 }
+
   options = cli.read<Options>("whichstage") catch e { return cli.report(e) }
   run = runner.run_pipeline(options.stages, options.quiet) catch e {
     return io.report(runner_failed, "whichstage: stage {e.stage + 1} didn't start: {e.reason}")

@@ -8,6 +8,9 @@ import ./timeline { Entry }
 pub data Run { commands: List<Text>, links: List<Tail>, errors: List<Tail>, entries: List<Entry> }
 
 pub fn Run.stages(self) -> List<Observed> {
+  claim result.size == @commands.size
+  claim every index, stage in result { timeline.observe(@entries, index) == stage }
+
   List.filled_by(@commands.size, index => {
     timeline.observe(@entries, index) else panic("a run lasts until every stage has ended")
   })

@@ -25,6 +25,8 @@ pub table symptom(status: Status) -> Symptom {
 // Returns the code that a shell would report.
 pub fn Status.exit_code(self) -> u8 {
   claim (result == 0) == (self == :exited(0))
+  claim if self is :exited(code) { result == code }
+  claim if self is :killed(signal) { result == 128 + signal }
 
   match self {
     :exited(code) => code
