@@ -78,21 +78,40 @@ fn judge_by_cut_off_input(stage: Observed, verdict: Verdict, cause: Int) -> Verd
 
 spec fn died_of_broken_pipe(stage: Observed) -> Bool { stage.status is :killed(13) | :exited(141) }
 
-spec fn showed_broken_pipe(stage: Observed) -> Bool {
-  stage.output != :never_cut and (died_of_broken_pipe(stage) or stage.said_broken_pipe)
-}
-
 // The codes left out are those of a missing command and of the signals.
 spec fn exited_with_ordinary_error(stage: Observed) -> Bool {
   stage.status is :exited(1..=125 | 128 | 160..=255)
 }
 
-spec fn ended_on_broken_pipe(stage: Observed) -> Bool {
-  showed_broken_pipe(stage) and (died_of_broken_pipe(stage) or exited_with_ordinary_error(stage))
+// SIGILL, SIGTRAP, SIGABRT, SIGBUS, SIGFPE or SIGSEGV.
+spec fn crashed(stage: Observed) -> Bool {
+  stage.status is :killed(4..=8 | 11) | :exited(132..=136 | 139)
+}
+
+spec fn gave_up_or_crashed(stage: Observed) -> Bool {
+  exited_with_ordinary_error(stage) or crashed(stage)
+}
+
+// Its command couldn't be run, or it got a signal that's neither a crash nor SIGPIPE.
+spec fn was_missing_or_killed(stage: Observed) -> Bool {
+  stage.status is :exited(126 | 127 | 129..=159) | :killed(_)
+    and not crashed(stage)
+    and not died_of_broken_pipe(stage)
+}
+
+spec fn showed_broken_pipe(stage: Observed) -> Bool {
+  stage.output != :never_cut
+    and (died_of_broken_pipe(stage) or (stage.said_broken_pipe and gave_up_or_crashed(stage)))
 }
 
 spec fn gave_up_after_writing(stage: Observed) -> Bool {
   stage.output == :cut_after_writing and exited_with_ordinary_error(stage)
+}
+
+spec fn input_was_cut_off_by(stages: [Observed], verdicts: [Verdict], at: Int, cause: Int) -> Bool {
+  0 <= cause < at < stages.size == verdicts.size
+    and verdicts[cause].is_cause()
+    and every later in cause + 1..at + 1 { stages[later].was_given_end_of_input }
 }
 
 // Whether the observed events bear out the verdict on the stage `at`.
@@ -106,16 +125,18 @@ spec fn is_borne_out(stages: [Observed], verdicts: [Verdict], at: Int) -> Bool {
       and (at + 1 == stages.size
         or stages[at + 1].status == :exited(0)
         or verdicts[at + 1] == :reader_left)
-    :passed_on(cause) | :choked(cause) => succeeded == (verdicts[at] is :passed_on(_))
-      and 0 <= cause < at
-      and verdicts[cause].is_cause()
-      and every later in cause + 1..at + 1 { stages[later].was_given_end_of_input }
+    :passed_on(cause) => succeeded and input_was_cut_off_by(stages, verdicts, at, cause)
+    :choked(cause) => gave_up_or_crashed(stages[at])
+      and not stages[at].was_interrupted
+      and input_was_cut_off_by(stages, verdicts, at, cause)
     :lost_reader(cause) => not succeeded
-      and (showed_broken_pipe(stages[at]) or gave_up_after_writing(stages[at]))
+      and (showed_broken_pipe(stages[at])
+        or (gave_up_after_writing(stages[at]) and not stages[at].was_interrupted))
       and at < cause < stages.size
+      and stages[at + 1].status != :exited(0)
       and verdicts[cause].is_cause()
       and every earlier in at..cause { stages[earlier].output != :never_cut }
-    :blamed => not succeeded
+    :blamed => not succeeded and not stages[at].was_interrupted
     :stray_broken_pipe => died_of_broken_pipe(stages[at])
       and at + 1 < stages.size
       and stages[at + 1].status == :exited(0)
@@ -145,6 +166,24 @@ spec fn is_spared_if_reader_failed(stages: [Observed], verdicts: [Verdict], at: 
   }
 }
 
+// Whether the stage `at` failed in a way that neither its input nor its reader can explain. This
+// looks only at what was observed, and at no verdict.
+spec fn failed_by_itself(stages: [Observed], at: Int) -> Bool {
+  if not 0 <= at < stages.size { return false }
+  stage = stages[at]
+  input_was_sound = not stage.was_given_end_of_input
+    or every earlier in 0..at { stages[earlier].status == :exited(0) }
+  reader_was_sound = stage.output != :cut_after_writing
+    or crashed(stage)
+    or at + 1 == stages.size
+    or stages[at + 1].status == :exited(0)
+  was_missing_or_killed(stage)
+    or (gave_up_or_crashed(stage)
+      and not showed_broken_pipe(stage)
+      and input_was_sound
+      and reader_was_sound)
+}
+
 // A chain of lost readers runs right up to its cause, so no cut-off input can reach that stage.
 spec fn chain_is_whole(verdicts: [Verdict], at: Int) -> Bool {
   if not 0 <= at < verdicts.size { return false }
@@ -164,6 +203,7 @@ fn follow_closed_pipes(stages: [Observed]) -> List<Verdict> {
   for at in reverse 0..stages.size {
     invariant if trouble is some(cause) {
       at <= cause < stages.size
+        and stages[at].status != :exited(0)
         and verdicts[cause].is_cause()
         and (cause == at or verdicts[cause - 1] is :lost_reader(_))
         and every earlier in at..cause { stages[earlier].output != :never_cut }
@@ -194,9 +234,16 @@ pub fn diagnose(stages: [Observed]) -> List<Verdict> {
   // A stage is only tied to a cause by events on every link between them.
   claim every at in 0..stages.size { is_borne_out(stages, result, at) }
 
+  // A failure of a stage's own is never hidden, or put down to another stage.
+  claim every at in 0..stages.size {
+    if failed_by_itself(stages, at) {
+      result[at] == if stages[at].was_interrupted { Verdict.interrupted } else { Verdict.blamed }
+    }
+  }
+
   // A stage that died because its output was cut, or complained of that and gave up, isn't a cause.
   claim every at in 0..stages.size {
-    if ended_on_broken_pipe(stages[at]) { result[at] is :reader_left | :lost_reader(_) }
+    if showed_broken_pipe(stages[at]) { result[at] is :reader_left | :lost_reader(_) }
   }
 
   // Nor is a stage blamed for an ordinary error once its cut-off input had ended.
@@ -306,8 +353,11 @@ pub fn exit_code(stages: [Observed]) -> u8 {
     every stage in stages { stage.status == :exited(0) or showed_broken_pipe(stage) }
   }
 
+  // A missing command or a kill fails the run, whatever the stage had said.
+  claim if any stage in stages { was_missing_or_killed(stage) } { result != 0 }
+
   // Readers that leave early don't fail a run, whether their writers die or complain.
-  claim if every stage in stages { stage.status == :exited(0) or ended_on_broken_pipe(stage) } {
+  claim if every stage in stages { stage.status == :exited(0) or showed_broken_pipe(stage) } {
     result == 0
   }
 
