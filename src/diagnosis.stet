@@ -108,10 +108,25 @@ spec fn gave_up_after_writing(stage: Observed) -> Bool {
   stage.output == :cut_after_writing and exited_with_ordinary_error(stage)
 }
 
+// Whether an end of input went down from `cause` to `at`, and each stage on the way passed it on.
 spec fn input_was_cut_off_by(stages: [Observed], verdicts: [Verdict], at: Int, cause: Int) -> Bool {
   0 <= cause < at < stages.size == verdicts.size
     and verdicts[cause].is_cause()
     and every later in cause + 1..at + 1 { stages[later].was_given_end_of_input }
+    and every between in cause + 1..at {
+      verdicts[between] == :passed_on(cause) or verdicts[between] == :choked(cause)
+    }
+}
+
+// Whether a closed pipe went up from `cause` to `at`, and brought down each stage on the way.
+spec fn reader_was_taken_by(stages: [Observed], verdicts: [Verdict], at: Int, cause: Int) -> Bool {
+  0 <= at < cause < stages.size == verdicts.size
+    and verdicts[cause].is_cause()
+    and every earlier in at..cause {
+      stages[earlier].output != :never_cut
+        and stages[earlier + 1].status != :exited(0)
+        and verdicts[earlier] == :lost_reader(cause)
+    }
 }
 
 // Whether the observed events bear out the verdict on the stage `at`.
@@ -132,10 +147,7 @@ spec fn is_borne_out(stages: [Observed], verdicts: [Verdict], at: Int) -> Bool {
     :lost_reader(cause) => not succeeded
       and (showed_broken_pipe(stages[at])
         or (gave_up_after_writing(stages[at]) and not stages[at].was_interrupted))
-      and at < cause < stages.size
-      and stages[at + 1].status != :exited(0)
-      and verdicts[cause].is_cause()
-      and every earlier in at..cause { stages[earlier].output != :never_cut }
+      and reader_was_taken_by(stages, verdicts, at, cause)
     :blamed => not succeeded and not stages[at].was_interrupted
     :stray_broken_pipe => died_of_broken_pipe(stages[at])
       and at + 1 < stages.size
@@ -146,11 +158,9 @@ spec fn is_borne_out(stages: [Observed], verdicts: [Verdict], at: Int) -> Bool {
 
 spec fn is_spared_if_choked(stages: [Observed], verdicts: [Verdict], at: Int) -> Bool {
   if not (0 < at < stages.size == verdicts.size) { return false }
-  input_was_cut_off = verdicts[at - 1] is :blamed | :choked(_) | :passed_on(_)
-  if input_was_cut_off
-      and stages[at].was_given_end_of_input
-      and stages[at].status is :exited(1..=125) {
-    verdicts[at] != :blamed
+  input_was_cut_off = verdicts[at - 1] is not :succeeded | :reader_left | :lost_reader(_)
+  if input_was_cut_off and stages[at].was_given_end_of_input {
+    verdicts[at] != :succeeded and not (gave_up_or_crashed(stages[at]) and verdicts[at] == :blamed)
   } else {
     true
   }
@@ -184,18 +194,10 @@ spec fn failed_by_itself(stages: [Observed], at: Int) -> Bool {
       and reader_was_sound)
 }
 
-// A chain of lost readers runs right up to its cause, so no cut-off input can reach that stage.
-spec fn chain_is_whole(verdicts: [Verdict], at: Int) -> Bool {
-  if not 0 <= at < verdicts.size { return false }
-  :lost_reader(cause) = verdicts[at] else return true
-  0 < cause <= verdicts.size and verdicts[cause - 1] is :lost_reader(_)
-}
-
 fn follow_closed_pipes(stages: [Observed]) -> List<Verdict> {
   claim result.size == stages.size
   claim every at in 0..stages.size { is_borne_out(stages, result, at) }
   claim every at in 0..stages.size - 1 { is_spared_if_reader_failed(stages, result, at) }
-  claim every at in 0..stages.size { chain_is_whole(result, at) }
   claim every verdict in result { verdict is not :passed_on(_) | :choked(_) }
 
   var verdicts = List.filled(stages.size, Verdict.succeeded)
@@ -205,8 +207,7 @@ fn follow_closed_pipes(stages: [Observed]) -> List<Verdict> {
       at <= cause < stages.size
         and stages[at].status != :exited(0)
         and verdicts[cause].is_cause()
-        and (cause == at or verdicts[cause - 1] is :lost_reader(_))
-        and every earlier in at..cause { stages[earlier].output != :never_cut }
+        and (cause == at or reader_was_taken_by(stages, verdicts, at, cause))
     } else {
       at == stages.size or verdicts[at] is :succeeded | :reader_left
     }
@@ -234,6 +235,14 @@ pub fn diagnose(stages: [Observed]) -> List<Verdict> {
   // A stage is only tied to a cause by events on every link between them.
   claim every at in 0..stages.size { is_borne_out(stages, result, at) }
 
+  // A writer in front of a reader that left on purpose is never tied to a failure beyond that
+  // reader.
+  claim every at in 0..stages.size {
+    if result[at] is :lost_reader(cause) {
+      every later in at + 1..min(cause + 1, stages.size) { stages[later].status != :exited(0) }
+    }
+  }
+
   // A failure of a stage's own is never hidden, or put down to another stage.
   claim every at in 0..stages.size {
     if failed_by_itself(stages, at) {
@@ -246,7 +255,8 @@ pub fn diagnose(stages: [Observed]) -> List<Verdict> {
     if showed_broken_pipe(stages[at]) { result[at] is :reader_left | :lost_reader(_) }
   }
 
-  // Nor is a stage blamed for an ordinary error once its cut-off input had ended.
+  // Nor is a stage blamed for an ordinary error or a crash once its cut-off input had ended. If it
+  // succeeded, it's marked as having passed the trouble on.
   claim every at in 1..stages.size { is_spared_if_choked(stages, result, at) }
 
   // A stage that had written, and gave up once a failure had cut its output, lost its reader.
@@ -257,13 +267,15 @@ pub fn diagnose(stages: [Observed]) -> List<Verdict> {
   for at, stage in stages {
     // Revising a verdict never takes away the cause that another verdict names.
     invariant every other in 0..stages.size { is_borne_out(stages, verdicts, other) }
-    invariant every other in 0..stages.size { chain_is_whole(verdicts, other) }
     invariant every done in 1..at { is_spared_if_choked(stages, verdicts, done) }
     invariant if trouble is some(cause) {
       0 <= cause < at
         and verdicts[cause].is_cause()
         and verdicts[at - 1] is not :lost_reader(_)
-        and every later in cause + 1..at { stages[later].was_given_end_of_input }
+        and every later in cause + 1..at {
+          stages[later].was_given_end_of_input
+            and (verdicts[later] == :passed_on(cause) or verdicts[later] == :choked(cause))
+        }
     } else {
       at == 0 or verdicts[at - 1] is :succeeded | :reader_left | :lost_reader(_)
     }

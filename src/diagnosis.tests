@@ -16,6 +16,13 @@ test "a failure travels both ways from the middle" {
   expect exit_code(stages) == 3
 }
 
+test "a chain of lost readers stops at a reader that left on purpose" {
+  head = Observed { ..fine, output: :cut_after_writing }
+  expect diagnose([piped, head, failed]) == [:reader_left, :succeeded, :blamed]
+  expect diagnose([Observed { ..failed, output: :cut_after_writing }, head, failed])
+    == [:blamed, :succeeded, :blamed]
+}
+
 test "failures with nothing between them are separate, and the earliest comes first" {
   stages = [Observed { ..failed, ended_at: 2s }, Observed { status: :exited(5), ended_at: 1s }]
   expect diagnose(stages) == [:blamed, :blamed]
