@@ -26,6 +26,11 @@ const signal_lag = 100ms
 
 // Returns the signal that asked the runner to stop, if one did.
 pub fn interruption(entries: [Entry]) -> SignalKind? {
+  claim (result is not none) == any entry in entries { entry.event is :interrupted(_) }
+  claim if result is some(signal) {
+    any entry in entries { entry.event == :interrupted(signal) }
+  }
+
   for entry in entries {
     if entry.event is :interrupted(signal) { return signal }
   }
@@ -33,17 +38,78 @@ pub fn interruption(entries: [Entry]) -> SignalKind? {
   none
 }
 
+// Returns what happened to the stage `index` in the entry `at`, if that entry is about it.
+spec fn event_at(entries: [Entry], index: Int, at: Int) -> StageEvent? {
+  if not 0 <= at < entries.size { return none }
+  if entries[at].event is :stage(subject, event) and subject == index { event } else { none }
+}
+
+spec fn has_ended_before(entries: [Entry], index: Int, at: Int) -> Bool {
+  any earlier in 0..at { event_at(entries, index, earlier) is some(:ended(_)) }
+}
+
+// Like `event_at`, but only for what came in time for the stage to notice it.
+spec fn event_in_time(entries: [Entry], index: Int, at: Int) -> StageEvent? {
+  if has_ended_before(entries, index, at) { none } else { event_at(entries, index, at) }
+}
+
+// The next three look only at the entries before `limit`.
+spec fn got_end_of_input(entries: [Entry], index: Int, limit: Int) -> Bool {
+  any at in 0..limit {
+    event_in_time(entries, index, at) is some(:given_end_of_input)
+  }
+}
+
+spec fn was_cut(entries: [Entry], index: Int, limit: Int) -> Bool {
+  any at in 0..limit { event_in_time(entries, index, at) is some(:output_cut(_)) }
+}
+
+spec fn complained_after_cut(entries: [Entry], index: Int, limit: Int) -> Bool {
+  any at in 0..limit {
+    event_at(entries, index, at) is some(:said_broken_pipe) and was_cut(entries, index, at)
+  }
+}
+
 // Sums up the entries about one stage, or returns none if it hasn't ended.
 pub fn observe(entries: [Entry], index: Int) -> Observed? {
+  claim (result is not none) == has_ended_before(entries, index, entries.size)
+
+  // The status and its time are the recorded ones.
   claim if result is some(stage) {
-    (not stage.was_given_end_of_input
-        or entries.any(entry => entry.event == :stage(index, :given_end_of_input)))
-      and (stage.output == :never_cut
-        or entries.any(entry => entry.event is :stage(cut, :output_cut(_)) and cut == index))
+    any at in 0..entries.size {
+      event_at(entries, index, at) == StageEvent.ended(stage.status)
+        and entries[at].at == stage.ended_at
+    }
+  }
+
+  // Each of these counts if it came in time, and only then.
+  claim if result is some(stage) {
+    stage.was_given_end_of_input == got_end_of_input(entries, index, entries.size)
+      and (stage.output != :never_cut) == was_cut(entries, index, entries.size)
+      and stage.said_broken_pipe == complained_after_cut(entries, index, entries.size)
+  }
+
+  // Whether it had written is what was recorded with the cut.
+  claim if result is some(stage) and stage.output != :never_cut {
+    any at in 0..entries.size {
+      event_in_time(entries, index, at) is some(:output_cut(written))
+        and (written == :nothing) == (stage.output == :cut_before_writing)
+    }
+  }
+
+  claim if result is some(stage) {
+    stage.was_interrupted == any entry in entries {
+      entry.event is :interrupted(_) and entry.at <= stage.ended_at + 100ms
+    }
   }
 
   var seen = Observed { status: :exited(0) }, has_ended = false
-  for entry in entries {
+  for done, entry in entries {
+    invariant has_ended == has_ended_before(entries, index, done)
+    invariant seen.was_given_end_of_input == got_end_of_input(entries, index, done)
+    invariant (seen.output != :never_cut) == was_cut(entries, index, done)
+    invariant seen.said_broken_pipe == complained_after_cut(entries, index, done)
+
     :stage(subject, event) = entry.event else continue
     if subject != index { continue }
     match event {
