@@ -17,8 +17,41 @@ pub data Link { writer: Int, source: ConnId, sink: ConnId }
 
 type Ending = end_of_output | reader_gone(had_more: Bool)
 
+spec fn accepted_bytes() -> Int {
+  net.write_counted.calls.sum(call => if call.result is some((_, accepted)) { accepted } else { 0 })
+}
+
+spec fn output_end_is_recorded(writer: Int) -> Bool {
+  any record(stage, event) returned _ {
+    stage == writer and event is :closed_output | :output_cut(_)
+  }
+}
+
+spec fn input_end_is_recorded(reader: Int) -> Bool {
+  any record(stage, event) returned _ {
+    stage == reader and event is :closed_input | :given_end_of_input
+  }
+}
+
 // Passes data along until either stage closes its side. Returns what the reader's pipe accepted.
 pub fn Link.relay(self) -> Tail {
+  claim result.total == accepted_bytes()
+  claim Link.pump.calls.size == 1
+  claim never uses Net.write except [Link.pump]
+
+  // A reader's input is only said to have ended if the writer's output did. A writer is only said
+  // to have been cut off if it didn't.
+  claim before record(stage, event) {
+    (if event == :given_end_of_input { stage == @writer + 1 and Net.read returned :closed })
+      and (if event is :output_cut(_) { stage == @writer and Net.read never returned :closed })
+  }
+
+  // Both pipes are closed, and neither until what that tells its stage has been recorded.
+  claim Net.close(@source) called and Net.close(@sink) called
+  claim before Net.close(_) {
+    output_end_is_recorded(@writer) and input_end_is_recorded(@writer + 1)
+  }
+
   var sent = Tail.new()
 
   // An idle writer has to lose its reader too, since one such as `tail -f` is watching for that.
@@ -34,9 +67,39 @@ pub fn Link.relay(self) -> Tail {
 }
 
 fn Link.pump(self, edit sent: Tail) -> Ending {
+  claim sent.total == old sent.total + accepted_bytes()
+  claim before Tail.add(_, kept) {
+    last net.write_counted(_, bytes, _) returned outcome and kept == bytes.first_items(outcome.1)
+  }
+
+  // Reads and writes take turns, and each write is just what the read before it gave.
+  claim before net.write_counted(to, bytes, _) {
+    to == @sink
+      and Net.read.calls.size == net.write_counted.calls.size + 1
+      and last Net.read(_, chunk, _) returned :ok(_)
+      and bytes == chunk
+  }
+
+  // Nothing more is read until all that came before has been accepted, so the data has no gaps.
+  claim before Net.read(from, _, _) {
+    from == @source
+      and Net.read.calls.size == net.write_counted.calls.size
+      and every net.write_counted(_, bytes, _) returned outcome { outcome.1 == bytes.size }
+  }
+
+  claim never uses Net.write except [net.write_counted]
+  claim match result {
+    :end_of_output => last Net.read returned :closed
+    :reader_gone(false) => last Net.read returned :canceled | :timed_out
+    :reader_gone(true) =>
+      last net.write_counted(_, bytes, _) returned outcome and outcome.1 < bytes.size
+  }
+
   var chunk = List<u8>()
   chunk.reserve(pipe_bytes)
   loop {
+    invariant Net.read.calls.size == net.write_counted.calls.size
+
     chunk.clear()
     match Net.read(@source, edit chunk, pipe_bytes) {
       :ok(_) => {}
@@ -63,6 +126,16 @@ fn Link.pass_on_end(self) {
 }
 
 fn Link.cut_writer(self, sent: Tail, had_more: Bool) {
+  // It's said to have written nothing just if no byte of its output has been seen.
+  claim before record(_, event) {
+    if event is :output_cut(written) {
+      (written == :nothing)
+        == (sent.total == 0
+          and not had_more
+          and not any Net.read_some(from, seen, _) returned _ { from == @source and seen.size > 0 })
+    }
+  }
+
   record(@writer + 1, :closed_input)
 
   // A writer that has already closed its side can't be hurt by the cut. That only shows behind the

@@ -107,6 +107,16 @@ fn await_exits(stages: [Stage]) {
 }
 
 fn Stage.await_exit(self) {
+  // The stage's exit is recorded, with the status that the system gave.
+  claim any record(stage, event) returned _ { stage == @index and event is :ended(_) }
+  claim before record(stage, event) {
+    stage == @index and match event {
+      :ended(:exited(code)) => last Exec.wait returned :exited(given) and given == code
+      :ended(:killed(signal)) => last Exec.wait returned :killed(given) and given == signal
+      else => true
+    }
+  }
+
   loop {
     match Exec.wait(@child) {
       :exited(code) => return @record_end(:exited(u8(code)))
