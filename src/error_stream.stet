@@ -27,22 +27,47 @@ pub data ErrorStream { stage: Int, source: ConnId, echo: ConnId?, outside_output
 pub fn ErrorStream.watch(self) -> Tail {
   var heard = Tail.new(), chunk = List<u8>()
   while Journal.phase() is not :over {
+    if Journal.take_set_aside(@stage) is some(early) {
+      @pass_on(edit heard, early)
+      continue  // The run may have ended during that wait.
+    }
+
     chunk.clear()
     match tasks.cancel_on_wake(journal.changed, () => Net.read(@source, edit chunk, pipe_bytes)) {
       :ok(_) => @hear(edit heard, chunk)
-      :closed => return heard
+      :closed => break
       :canceled | :timed_out => {}
       :malformed => panic("a pipe that's open can be read")
     }
   }
 
+  if Journal.take_set_aside(@stage) is some(early) { @pass_on(edit heard, early) }
+
   // A daemon that the stage started may hold the stream forever, so take only what's there now.
-  chunk.clear()
-  chunk.reserve(largest_pipe_bytes)
-  while Net.read_some(@source, edit chunk, largest_pipe_bytes - chunk.size) is :ok(count)
-    and count > 0 {}
-  @hear(edit heard, chunk)
+  @hear(edit heard, read_waiting(@source))
   heard
+}
+
+// Call this just before cutting the stage's output. Messages that its watcher hasn't yet read from
+// `source` can't be about that cut, so they're set aside, to be passed on but not taken as
+// evidence.
+pub fn set_aside_unread(stage: Int, source: ConnId) {
+  if Net.peek(source) is :quiet { return }
+
+  // A watcher that's waiting to read has first right to the bytes, so give it a turn. One that's
+  // held up by the runner's own standard error can't be waited for.
+  _ = tasks.sleep(1ms)
+  unread = read_waiting(source)
+  if not unread.is_empty() { Journal.set_aside(stage, unread) }
+}
+
+// Returns what's in the pipe now, without waiting for more.
+fn read_waiting(source: ConnId) -> List<u8> {
+  var bytes = List<u8>()
+  bytes.reserve(largest_pipe_bytes)
+  while Net.read_some(source, edit bytes, largest_pipe_bytes - bytes.size) is :ok(count)
+    and count > 0 {}
+  bytes
 }
 
 fn ErrorStream.hear(self, edit heard: Tail, chunk: [u8]) {
@@ -51,6 +76,10 @@ fn ErrorStream.hear(self, edit heard: Tail, chunk: [u8]) {
     if Journal.is_cut(@stage) { record(@stage, :said_broken_pipe) }
   }
 
+  @pass_on(edit heard, chunk)
+}
+
+fn ErrorStream.pass_on(self, edit heard: Tail, chunk: [u8]) {
   heard.add(chunk)
 
   // The pipeline matters more than its messages, so it carries on if nobody is reading them.

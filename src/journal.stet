@@ -8,18 +8,21 @@ pub shared port Journal = Recorder {
   entries,
   is_cut,
   has_complained,
+  set_aside,
+  take_set_aside,
   interruption,
   enter,
   phase,
 }
 
-// Woken when the run is interrupted, and when its phase changes.
+// Woken when the run is interrupted, when its phase changes, and when messages are set aside.
 pub const changed = tasks.Notify.new()
 
 pub type Recorder {
   began: MonotonicTime,
   recorded: List<Entry> = [],
   current_phase: Phase = :preparing,
+  unread_at_cut: Map<Int, List<u8>> = Map(),  // error messages, by stage
 }
 
 pub type Phase = preparing | running | over
@@ -43,6 +46,16 @@ fn Recorder.has(self, stage: Int, is_wanted: fn(StageEvent) -> Bool) -> Bool {
   @recorded.any(
     entry => entry.event is :stage(subject, event) and subject == stage and is_wanted(event)
   )
+}
+
+// A stage's output is only cut once, so this never replaces anything.
+pub fn Recorder.set_aside(edit self, stage: Int, take messages: List<u8>) {
+  @unread_at_cut[stage] = messages
+  changed.wake_all()
+}
+
+pub fn Recorder.take_set_aside(edit self, stage: Int) -> List<u8>? {
+  @unread_at_cut.swap_remove(stage)
 }
 
 pub fn Recorder.interruption(self) -> SignalKind? { timeline.interruption(@recorded) }

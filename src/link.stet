@@ -5,6 +5,7 @@
 // however the kernel schedules the stages.
 import net { ConnId, Net }
 import tasks
+import ./error_stream
 import ./journal { Journal, record }
 import ./tail { Tail }
 import ./timeline { Written }
@@ -12,8 +13,9 @@ import ./timeline { Written }
 // This is what a pipe holds, unless a stage enlarges it.
 pub const pipe_bytes = 64 << 10
 
-// `writer` is the index of the stage that writes to `source`. The next stage reads from `sink`.
-pub data Link { writer: Int, source: ConnId, sink: ConnId }
+// `writer` is the index of the stage that writes to `source`, and sends its error messages to
+// `errors`. The next stage reads from `sink`.
+pub data Link { writer: Int, source: ConnId, errors: ConnId, sink: ConnId } where source != errors
 
 type Ending = end_of_output | reader_gone(had_more: Bool)
 
@@ -44,6 +46,11 @@ pub fn Link.relay(self) -> Tail {
   claim before record(stage, event) {
     (if event == :given_end_of_input { stage == @writer + 1 and Net.read returned :closed })
       and (if event is :output_cut(_) { stage == @writer and Net.read never returned :closed })
+  }
+
+  // Messages from before a cut are set aside first, or they could pass for complaints about it.
+  claim before record(_, event) {
+    if event is :output_cut(_) { error_stream.set_aside_unread(@writer, @errors) returned _ }
   }
 
   // Both pipes are closed, and neither until what that tells its stage has been recorded.
@@ -137,6 +144,7 @@ fn Link.cut_writer(self, sent: Tail, had_more: Bool) {
   }
 
   record(@writer + 1, :closed_input)
+  error_stream.set_aside_unread(@writer, @errors)
 
   // A writer that has already closed its side can't be hurt by the cut. That only shows behind the
   // data in its pipe, so one read empties the pipe and another looks for the end.

@@ -97,6 +97,7 @@ fn relay_links(stages: [Stage]) -> List<Tail> {
     Link {
       writer,
       source: stages[writer].pipe(:output),
+      errors: stages[writer].pipe(:error),
       sink: stages[writer + 1].pipe(:input),
     }.relay()
   })
