@@ -119,3 +119,81 @@ test "any run can be reported" (first: Observed, second: Observed, third: Observ
   expect render(run).starts_with("whichstage: the pipeline succeeded")
     == (diagnosis.exit_code(run.stages()) == 0)
 }
+
+// Between them, these lead to every verdict.
+const histories: List<List<StageEvent>> = [
+  [:ended(:exited(0))],
+  [:given_end_of_input, :ended(:exited(0))],
+  [:ended(:exited(3))],
+  [:given_end_of_input, :ended(:exited(4))],
+  [:output_cut(:nothing), :ended(:exited(5))],
+  [:output_cut(:some_undelivered), :ended(:killed(13))],
+  [:ended(:killed(13))],
+]
+
+// The stages end from last to first, so that the order of the causes isn't that of the pipeline.
+// An interruption comes just before the first stage ends.
+fn run_with(chosen: [List<StageEvent>], is_interrupted: Bool) -> Run {
+  var entries = List<Entry>()
+  for stage, events in reverse chosen {
+    at = (3 - stage) * 1s
+    if is_interrupted and stage == 0 { entries.push(Entry { at, event: :interrupted(:term) }) }
+    for event in events { entries.push(Entry { at, event: :stage(stage, event) }) }
+  }
+
+  Run {
+    commands: ["c1", "c2", "c3"],
+    links: [tail_of("to 2\n"), tail_of("for 3\n")],
+    errors: [tail_of("from 1\n"), tail_of("from 2\n"), tail_of("from 3\n")],
+    entries,
+  }
+}
+
+test "each cause has its own section, in order, with just its own evidence and consequences" {
+  run = run_with([each(histories), each(histories), each(histories)], each(false, true))
+  verdicts = diagnosis.diagnose(run.stages())
+  causes = diagnosis.causes(run.stages(), verdicts)
+  sections = render(run).split_text("\n\n").list()
+  expect sections.size == causes.size + 2
+
+  for rank, cause in causes {
+    title = match verdicts[cause] {
+      :blamed => if rank == 0 { "Likely culprit" } else { "Separate failure" }
+      :interrupted => "Interrupted"
+      else => "Unexplained broken pipe"
+    }
+
+    section = sections[rank + 1]
+    expect section.starts_with(title)
+    expect section.lines()[0].ends_with(": stage {cause + 1} (c{cause + 1})")
+    expect section.contains("Its last error messages:\n    | from {cause + 1}")
+    expect section.contains("of 5 bytes:\n    | to 2") == (cause == 1)
+    expect section.contains("of 6 bytes:\n    | for 3") == (cause == 2)
+    for at, verdict in verdicts {
+      follows =
+        verdict is :passed_on(origin) | :choked(origin) | :lost_reader(origin) and origin == cause
+      expect section.count("Stage {at + 1} (c{at + 1})") == if follows { 1 } else { 0 }
+    }
+  }
+}
+
+test "the headline and the table agree with the diagnosis and the links" {
+  is_interrupted = each(false, true)
+  run = run_with([each(histories), each(histories), each(histories)], is_interrupted)
+  verdicts = diagnosis.diagnose(run.stages())
+  lines = render(run).lines()
+
+  news = match diagnosis.causes(run.stages(), verdicts).first() {
+    _ if is_interrupted => "was interrupted by SIGTERM"
+    none => "succeeded"
+    some(cause) if verdicts.has(:blamed) => "failed at stage {cause + 1}"
+    some(_) => "didn't finish, but no stage is to blame"
+  }
+
+  expect lines[0] == "whichstage: the pipeline {news}."
+  for at, row in lines.last_items(3) {
+    expect row.starts_with("{at + 1} ") and row.ends_with([" 5", " 6", " -"][at])
+    expect row.contains("FAILED") == (verdicts[at] == :blamed)
+    expect row.contains(" ok") == (verdicts[at] is :succeeded | :reader_left)
+  }
+}
