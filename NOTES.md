@@ -38,8 +38,8 @@
 - The report shows a cause's last 10 lines of errors, and its last 5 lines of data, or 64 bytes in hex.
 - SIGTERM, SIGHUP, SIGINT or SIGQUIT interrupts the run. Stages that fail from then on, or within the
   100 ms before, aren't blamed. The runner waits for them, reports, and ends by that signal. A second
-  SIGINT, or a SIGTERM five seconds later, ends it with no report, and the stages' shells are killed
-  two seconds after that.
+  SIGINT, 200 ms or more later, or a SIGTERM five seconds later, ends it with no report, and the
+  stages' shells are killed within two seconds.
 - The stages are sent SIGHUP for a SIGHUP, and SIGTERM for the others. On a terminal, SIGINT and SIGQUIT
   are taken to be from the keyboard, and aren't sent again.
 - Stages don't get the environment variables whose names begin with `STET_`.

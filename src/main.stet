@@ -40,6 +40,15 @@ fn main() -> u8 {
   claim if result != 0 { print_report called or runner.run_pipeline never returned _ }
   claim if runner.run_pipeline failed _ { result == 125 }
 
+  // An interrupted run is reported, and ends by its signal, so it can't pass for a success.
+  claim before Signals.exit_with_signal(signal) {
+    print_report returned _
+      and any runner.run_pipeline returned run { timeline.interruption(run.entries) == signal }
+  }
+
+  claim Signals.exit_with_signal called
+    or every runner.run_pipeline returned run { timeline.interruption(run.entries) is none }
+
   options = cli.read<Options>("whichstage") catch e { return cli.report(e) }
   run = runner.run_pipeline(options.stages, options.quiet) catch e {
     return io.report(runner_failed, "whichstage: stage {e.stage + 1} didn't start: {e.reason}")

@@ -23,6 +23,10 @@ run 0 'echo $GREETING >&3' "echo $(printf '\377')" 3> third
 [ "$(cat third)" = hello ]
 prints "$(printf '\377')"
 
+# The variables that are meant for the runner don't.
+(export STET_GREETING=hello; run 0 'echo ${STET_GREETING-unset}')
+prints unset
+
 # Readers that leave early.
 run 0 yes cat 'head -n 1'
 prints y

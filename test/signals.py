@@ -2,11 +2,13 @@
 """A runner that's told to stop passes that on, leaves nothing running, and blames nobody for it."""
 import os
 import pty
+import resource
 import signal
 import subprocess
 import time
 
 PROGRAM = os.environ["PROGRAM"]
+resource.setrlimit(resource.RLIMIT_CORE, (0, 0))  # SIGQUIT would dump core.
 
 
 def wait_for(name):
@@ -22,7 +24,7 @@ def wait_for(name):
 
 def start(*stages, ignoring=None):
     def set_signals():
-        for number in signal.SIGINT, signal.SIGTERM, signal.SIGHUP:
+        for number in signal.SIGINT, signal.SIGTERM, signal.SIGHUP, signal.SIGQUIT:
             signal.signal(number, signal.SIG_IGN if number == ignoring else signal.SIG_DFL)
 
     return subprocess.Popen(
@@ -36,6 +38,14 @@ def report_of(runner, expected_status):
     return report
 
 
+def is_running(pid):
+    try:
+        with open(f"/proc/{pid}/stat") as stat:
+            return stat.read().split()[2] != "Z"
+    except (FileNotFoundError, ProcessLookupError):
+        return False
+
+
 # A command that runs under the stage's shell, and not in its place.
 SLEEPER = "sh -c 'echo $$ > pid; exec sleep 30'; true"
 
@@ -47,11 +57,7 @@ for number in signal.SIGTERM, signal.SIGHUP, signal.SIGINT:
     report = report_of(runner, -number)
     assert f"interrupted by {number.name}" in report and "FAILED" not in report, report
     assert not os.path.exists("committed")
-    try:
-        with open(f"/proc/{pid}/stat") as stat:
-            assert stat.read().split()[2] == "Z", "the command is still running"
-    except (FileNotFoundError, ProcessLookupError):
-        pass
+    assert not is_running(pid), "the command is still running"
 
 # A signal to the whole group races with the stages' exits.
 for _ in range(30):
@@ -72,6 +78,33 @@ runner = start("sh -c 'trap \"sleep 0.3; echo tidied >&2; exit 0\" TERM; echo > 
 wait_for("ready")
 runner.terminate()
 assert "| tidied" in report_of(runner, -signal.SIGTERM)
+
+# The stages get SIGHUP for a SIGHUP, and SIGTERM for the others. Even if they all exit with 0 then,
+# the runner ends by the signal that it got.
+for number in signal.SIGTERM, signal.SIGHUP, signal.SIGINT, signal.SIGQUIT:
+    traps = "".join(f"trap 'echo {name} > got; exit 0' {name}; " for name in ("TERM", "HUP"))
+    runner = start(traps + "echo > ready; for i in $(seq 1000); do sleep 0.02; done")
+    wait_for("ready")
+    runner.send_signal(number)
+    report = report_of(runner, -number)
+    assert f"interrupted by {number.name}" in report and "exited with 0" in report, report
+    assert wait_for("got") == ("HUP\n" if number == signal.SIGHUP else "TERM\n")
+
+# A stage that won't stop doesn't trap the user. A second SIGINT, or a SIGTERM five seconds later,
+# ends the runner with no report, and the stage's shell is killed. A SIGINT that came within 200 ms
+# of the first would count as a copy of it.
+for number, pause in (signal.SIGINT, 0.5), (signal.SIGTERM, 5.5):
+    runner = start("trap 'echo > asked' TERM; echo $$ > pid; for i in $(seq 400); do sleep 0.1; done")
+    pid = int(wait_for("pid"))
+    runner.send_signal(number)
+    wait_for("asked")
+    time.sleep(pause)
+    runner.send_signal(number)
+    assert "whichstage" not in report_of(runner, -number)
+    deadline = time.monotonic() + 10
+    while is_running(pid):
+        assert time.monotonic() < deadline, "the stage is still running"
+        time.sleep(0.05)
 
 # A stage that had already failed is still blamed.
 runner = start("exit 3", "cat; sleep 0.5; " + SLEEPER)
