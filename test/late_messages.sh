@@ -41,3 +41,18 @@ run 3 -q "$stop; $complain; touch said; $until_cut; exit 3" \
 rm started said
 run 3 -q "$stop; touch stopped; $(until_file left); $complain; $resume; $until_cut; exit 3" \
   "touch started; $(until_file stopped); exec <&-; touch left"
+
+# run_into_head CODE STAGE... has the runner's own reader leave.
+run_into_head() {
+  expected_code=$1
+  shift
+  rm err
+  { code=0; timeout -s KILL 50 "$PROGRAM" "$@" 2> err || code=$?; echo $code > code; } | head -n 1 > out
+  [ "$(cat code)" = "$expected_code" ] || fail "$*: expected $expected_code, but got $(cat code)"
+}
+
+# The last stage's message doesn't count if the runner has read it by the time that reader leaves.
+run_into_head 3 "$complain; until [ -s err ]; do sleep 0.02; done; echo a; $until_cut; exit 3"
+
+# With a `cat` after it, the stage needn't wait for that.
+run_into_head 3 "$complain; echo a; sleep 0.1; trap '' PIPE; yes 2> /dev/null; exit 3" cat
