@@ -1,6 +1,11 @@
 # Notes
 
 ## Open questions
+- **Should the runner relay the last stage's output too, when that's a pipe?** It doesn't, so it can't
+  always tell whether that stage's "Broken pipe" came before or after the runner's own reader left.
+  We count the message if that reader has gone when it's read, so that `whichstage … | head` succeeds.
+  But an unrelated one can then hide a failure, against rule 4. Relaying would close that gap, at the
+  cost of one more copy of the data.
 - **Does `signal 137` count as the phrase `signal 13`?** We say no, and the same for `status 1410`.
   It names another signal, so by rule 4 it mustn't excuse a failure.
 - **Has an interrupted stage lost its reader, if it had written, exited with an ordinary error after

@@ -71,6 +71,11 @@ error after its output was cut:
 A longer number, as in `signal 137`, doesn't count. A stage that exits with an error and uses none of
 these phrases is still blamed when its reader succeeded, as `wget -qO-` is in front of `head`.
 
+The last stage writes straight to the runner's own output, so the runner can't tell exactly when that
+reader left. A message counts as a complaint if the reader has gone by the time the runner reads it.
+So one from just before can excuse a failure, and so can an older one if the runner's own standard
+error is being read slowly. To rule that out, add `cat` as the last stage.
+
 The runner can't see whether a stage has read what's in its pipe. So one that fails for a reason of
 its own, after its cut-off input has ended, is taken to have choked. The report shows that stage's
 last message, so that you can check.
@@ -85,26 +90,52 @@ wrong in both directions:
 
 ## What's proved, and what's tested
 
-Proved, for any pipeline, given what was observed of each stage (src/diagnosis.stet):
+An *ordinary error* is an exit code other than 0, 126, 127 and 129 to 159. A stage *showed a broken
+pipe* if its output was cut, and it then died of SIGPIPE, or complained and ended with an ordinary
+error or a crash.
+
+**The diagnosis** is proved for any pipeline, given what was observed of each stage
+(src/diagnosis.stet):
 - A stage killed by a broken pipe is never blamed when its reader finished successfully.
 - A failure is only put down to another stage if every link between them had a closed pipe, or every
-  link had an end of input.
-- Once its output was closed, a stage isn't blamed for dying of SIGPIPE, or for complaining of a
-  broken pipe and exiting with an ordinary error.
-- A stage isn't blamed for exiting with 1 to 125 after the end of input that a blamed stage cut off.
+  link had an end of input. Each stage in between is put down to the same cause. A chain of lost
+  readers never passes through a stage that succeeded.
+- A stage with a failure of its own is blamed, or listed as interrupted if it was. That covers every
+  missing command and every kill from outside. It also covers an ordinary error or a crash that
+  showed no broken pipe, if neither side can explain it: its input hadn't ended or all the stages
+  before it succeeded, and its output hadn't been cut after it wrote or its reader succeeded.
+- A stage that showed a broken pipe is never a cause.
+- A stage isn't blamed for an ordinary error or a crash after the end of input that a cause cut off.
 - A stage that had written, and exited with an ordinary error after the cut, lost its reader, unless
   it was interrupted, or that reader succeeded or was excused because its own reader left on purpose.
   No other stage is said to have lost its reader unless it showed a broken pipe.
-- The causes are listed in the order above. A stage whose output was cut is never listed ahead of a
-  blamed stage further down the pipeline.
-- The diagnosis gives exit code 0 only if each stage succeeded, or showed a broken pipe after its
-  output was closed. It does give 0 if each stage succeeded, or after that died of SIGPIPE, or
-  complained and exited with an ordinary error.
+- Each cause is listed once, in the order above. A stage whose output was cut is never listed ahead
+  of a blamed stage further down the pipeline.
+- The exit code is the first cause's, as a shell would give it. It's 0 exactly when each stage
+  succeeded or showed a broken pipe.
 
-It's also proved that a link's count grows by exactly the bytes that are added to it, and that the
-data kept for the report is the end of those bytes (src/tail.stet).
+**What's observed of a stage** is proved to match the recorded events (src/timeline.stet). An end of
+input or a cut counts exactly when it was recorded before the stage's exit, and a complaint exactly
+when it was recorded after such a cut. The status and its time are the recorded ones.
 
-Only tested, mostly by running real pipelines (test/): that events are observed and ordered rightly,
-whether a stage had written, which messages count as complaints, that data passes unchanged, that
-the bytes counted are just those that the reader's pipe accepted, that the exit code is the first
-cause's, the report's wording, and the handling of signals.
+**The runner** is proved to do these things, whatever the system answers (src/link.stet,
+src/tail.stet, src/runner.stet and src/main.stet):
+- A link writes just what it read, in order, and reads no more until all of that has been accepted.
+- A link's count is the sum of what the reader's pipe accepted, and the data that it keeps for the
+  report is the end of those bytes.
+- A link closes neither pipe until it has recorded why, and has closed both when it finishes. It
+  records an end of input only after the writer's output has ended.
+- A stage's exit is recorded with the status that the system gave.
+- Once a pipeline has run, the program exits with the diagnosis's code, or by the signal that was
+  recorded as interrupting it. It prints a report if that's anything but 0.
+
+The proofs stop at the system's calls. They take its answers on trust, and don't show that a run
+ends, or that it never panics. That every stage has ended before the diagnosis is checked on each run.
+
+**Only tested,** mostly by running real pipelines (test/):
+- that each stage is connected to the right pipes, and its count and messages are kept under its number
+- that the order in which events are recorded is the order in which the stages could notice them
+- which messages count as complaints, and that those from before a cut don't
+- whether a stage had written, and whether the runner's own reader has left
+- catching signals, and passing them on
+- the report's wording, and that it agrees with the diagnosis
