@@ -1,6 +1,7 @@
 #!/usr/bin/env python3
 """What the runner's own output is connected to doesn't change who is blamed."""
 import os
+import pty
 import socket
 import subprocess
 
@@ -13,8 +14,35 @@ def run(output, *stages):
     return done.returncode, done.stderr
 
 
-# systemd gives a service a socket that's shut for reading. Its reader is still there.
-ours, journal = socket.socketpair()
-ours.shutdown(socket.SHUT_RD)
-code, report = run(ours, "echo dump", "cat; echo 'send disconnect: Broken pipe' >&2; exit 255")
-assert code == 255 and "Likely culprit: stage 2" in report, (code, report)
+def tcp_pair():
+    with socket.create_server(("127.0.0.1", 0)) as listener:
+        return socket.create_connection(listener.getsockname()), listener.accept()[0]
+
+
+def open_outputs():
+    """Yields each kind of output that can still be written to, with its name."""
+    yield "file", open("out", "w")
+    yield "null", subprocess.DEVNULL
+    yield "pipe", os.pipe()[1]
+    keyboard, terminal = pty.openpty()
+    yield "terminal", terminal
+    os.write(keyboard, b"typed\n\x04")
+    yield "terminal with input", terminal
+    for pair in socket.socketpair, tcp_pair:
+        for state, prepare in {
+            "idle": lambda: None,
+            "with input": lambda: theirs.send(b"x"),
+            "shut for reading, as by systemd": lambda: ours.shutdown(socket.SHUT_RD),
+            "whose peer has no more to send": lambda: theirs.shutdown(socket.SHUT_WR),
+        }.items():
+            ours, theirs = pair()
+            prepare()
+            yield f"{pair.__name__} {state}", ours
+
+
+# A reader that's still there excuses nothing.
+for name, output in open_outputs():
+    assert run(output, "echo dump", "cat") == (0, ""), name
+    for failure, expected in ("echo 'ssh: Broken pipe' >&2; exit 255", 255), ("kill -PIPE $$", 141):
+        code, report = run(output, "echo dump", f"cat; {failure}")
+        assert code == expected and ": stage 2 (" in report, (name, code, report)
