@@ -46,3 +46,10 @@ for name, output in open_outputs():
     for failure, expected in ("echo 'ssh: Broken pipe' >&2; exit 255", 255), ("kill -PIPE $$", 141):
         code, report = run(output, "echo dump", f"cat; {failure}")
         assert code == expected and ": stage 2 (" in report, (name, code, report)
+
+# Of two separate failures the earlier is the culprit, even if it's the last stage's. The first stage
+# fails 3 ms after it. A busy machine can blur so short a gap, so the majority decides.
+os.mkfifo("alive")
+stages = "read x < alive; sleep 0.003; exit 3", "cat", "exec 3> alive; sleep 0.05; exit 4"
+codes = [run(open("out", "w"), *stages)[0] for _ in range(21)]
+assert codes.count(4) > 10, codes
