@@ -118,6 +118,10 @@ fn Stage.await_exit(self) {
     }
   }
 
+  // Failures are ranked by when they're recorded, so nothing may hold that up.
+  claim never uses Net except [Net.peek]
+  claim never uses tasks except [record]
+
   loop {
     match Exec.wait(@child) {
       :exited(code) => return @record_end(:exited(u8(code)))
