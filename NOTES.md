@@ -36,7 +36,8 @@
   stage. A crash may be.
 - The first stage reads the runner's own input, and the last writes to its own output. Those aren't
   links, so they have no byte count, and the report has no last data for stage 1.
-- If the runner's own reader leaves, that counts as leaving on purpose.
+- If the runner's own reader is seen to leave, that counts as leaving on purpose. On a socket it usually
+  can't be seen. A last stage that dies of SIGPIPE there isn't blamed, but the run fails with 141.
 - A stage's standard error is always a pipe. The stage runs on if nobody reads the runner's own.
 - The run is over when every stage has exited and every link has closed. A process that was left
   behind isn't killed, but its standard error is closed then.

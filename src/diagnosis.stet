@@ -10,6 +10,7 @@ pub data Observed {
   output: Output = :never_cut,
   said_broken_pipe: Bool = false,  // in an error message, after its output was cut
   was_interrupted: Bool = false,   // It was still running when the runner was told to stop.
+  writes_to_socket: Bool = false,  // Its reader can leave without the runner seeing that.
 }
 
 // A stage's output is cut when its reader has gone, so that any further write fails.
@@ -23,7 +24,7 @@ pub type Verdict =
   | choked(cause: Int)       // It failed once its cut-off input had ended.
   | lost_reader(cause: Int)  // It failed because a failure took its reader away.
   | blamed                   // No other stage explains its failure.
-  | stray_broken_pipe        // Some other pipe than its output broke, and its reader succeeded.
+  | stray_broken_pipe        // It died of SIGPIPE with no cut seen, and its reader didn't fail.
   | interrupted
 
 // Whether trouble began at this stage.
@@ -60,7 +61,10 @@ fn judge_by_reader(stage: Observed, reader_succeeded: Bool, reader_trouble: Int?
   }
 
   if stage.was_interrupted { return :interrupted }
-  if symptom(stage.status) is :broken_pipe and reader_succeeded { return :stray_broken_pipe }
+  if symptom(stage.status) is :broken_pipe and (reader_succeeded or stage.writes_to_socket) {
+    return :stray_broken_pipe
+  }
+
   if stage.may_have_hit_closed_output() and reader_trouble is some(cause) {
     return :lost_reader(cause)
   }
@@ -150,8 +154,8 @@ spec fn is_borne_out(stages: [Observed], verdicts: [Verdict], at: Int) -> Bool {
       and reader_was_taken_by(stages, verdicts, at, cause)
     :blamed => not succeeded and not stages[at].was_interrupted
     :stray_broken_pipe => died_of_broken_pipe(stages[at])
-      and at + 1 < stages.size
-      and stages[at + 1].status == :exited(0)
+      and (stages[at].writes_to_socket
+        or (at + 1 < stages.size and stages[at + 1].status == :exited(0)))
     :interrupted => not succeeded and stages[at].was_interrupted
   }
 }
@@ -230,6 +234,11 @@ pub fn diagnose(stages: [Observed]) -> List<Verdict> {
     if died_of_broken_pipe(stages[at]) and stages[at + 1].status == :exited(0) {
       result[at] != :blamed
     }
+  }
+
+  // Nor is it when its reader may have finished unseen.
+  claim every at, stage in stages {
+    if died_of_broken_pipe(stage) and stage.writes_to_socket { result[at] != :blamed }
   }
 
   // A stage is only tied to a cause by events on every link between them.

@@ -171,11 +171,8 @@ fn Link.cut_writer(self, sent: Tail, had_more: Bool) {
 // The last stage writes straight to the runner's own `output`, so no link sees that reader go. Call
 // this before recording anything that such a loss could explain.
 pub fn notice_outside_cut(stage: Int, output: ConnId?) {
-  // To wait on an output that's still open would let a later cut pass for an earlier one.
-  claim before Net.wait_for_close(_) { last Net.peek returned :has_input | :broken }
-
-  conn = output else return
-  if Net.peek(conn) is :quiet { return }
-  is_closed = tasks.limit_waits(10ms, () => Net.wait_for_close(conn)) is :closed
-  if is_closed and not Journal.is_cut(stage) { record(stage, :output_cut(:nothing)) }
+  // A socket's end of stream is no sign of that, since one that's half closed can still be written.
+  if output is some(conn) and Net.peek(conn) is :broken and not Journal.is_cut(stage) {
+    record(stage, :output_cut(:nothing))
+  }
 }

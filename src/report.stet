@@ -44,6 +44,7 @@ fn describe_event(event: Event) -> Text {
 fn describe_stage_event(event: StageEvent) -> Text {
   match event {
     :started(pid) => "started as process {pid}"
+    :given_socket => "was given a socket as its output"
     :closed_output => "closed its output"
     :given_end_of_input => "was given the end of its input"
     :closed_input => "closed its input"
@@ -87,7 +88,9 @@ fn Report.cause_section(self, at: Int, is_first: Bool) -> Text {
 // Points out what the diagnosis had to leave open.
 fn caveat(stage: Observed) -> Str? {
   symptom = status.symptom(stage.status)
-  if symptom is :broken_pipe {
+  if symptom is :broken_pipe and stage.writes_to_socket {
+    "Its output is a socket, so the runner can't tell whether its reader had left."
+  } else if symptom is :broken_pipe {
     "Its reader was still there, so the pipe that broke was some other one."
   } else if symptom is :error and stage.output is not :never_cut {
     "Its reader had already gone, but nothing shows that this is why."

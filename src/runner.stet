@@ -1,6 +1,7 @@
 // Starts a pipeline's stages, and watches them until they have all ended.
 import exec { Child, Exec, Start }
 import net { ConnId }
+import sockets { Sockets }
 import system
 import tasks
 import ./error_stream { ErrorStream }
@@ -58,6 +59,7 @@ fn start_stage(index: Int, stage_count: Int, command: Str) -> Stage {
   // Reaping would close the stage's input, which a process that it left behind may be reading.
   Exec.defer_reaping(child, true)
   record(index, :started(Exec.pid(child)))
+  if outside_output is some(conn) and is_socket(conn) { record(index, :given_socket) }
   Stage { index, child, outside_output }
 }
 
@@ -65,6 +67,8 @@ fn start_stage(index: Int, stage_count: Int, command: Str) -> Stage {
 fn own_stream(stream: exec.Stream) -> ConnId? {
   if Exec.standard_stream(stream) is :ok(conn) { conn } else { none }
 }
+
+fn is_socket(conn: ConnId) -> Bool { Sockets.get_option(conn, :send_buffer) is :ok(_) }
 
 fn Stage.pipe(self, stream: exec.Stream) -> ConnId {
   Exec.stream(@child, stream) else panic("the stage was started with this pipe")

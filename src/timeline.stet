@@ -10,6 +10,7 @@ pub type Event = stage(Int, StageEvent) | interrupted(SignalKind)
 
 pub type StageEvent =
   | started(pid: Int)
+  | given_socket  // as its output
   | closed_output
   | given_end_of_input  // The runner closed its input, having passed on all that there was.
   | closed_input
@@ -53,7 +54,11 @@ spec fn event_in_time(entries: [Entry], index: Int, at: Int) -> StageEvent? {
   if has_ended_before(entries, index, at) { none } else { event_at(entries, index, at) }
 }
 
-// The next three look only at the entries before `limit`.
+// The next four look only at the entries before `limit`.
+spec fn got_socket(entries: [Entry], index: Int, limit: Int) -> Bool {
+  any at in 0..limit { event_at(entries, index, at) is some(:given_socket) }
+}
+
 spec fn got_end_of_input(entries: [Entry], index: Int, limit: Int) -> Bool {
   any at in 0..limit {
     event_in_time(entries, index, at) is some(:given_end_of_input)
@@ -103,16 +108,23 @@ pub fn observe(entries: [Entry], index: Int) -> Observed? {
     }
   }
 
+  claim if result is some(stage) {
+    stage.writes_to_socket == got_socket(entries, index, entries.size)
+  }
+
   var seen = Observed { status: :exited(0) }, has_ended = false
   for done, entry in entries {
     invariant has_ended == has_ended_before(entries, index, done)
     invariant seen.was_given_end_of_input == got_end_of_input(entries, index, done)
     invariant (seen.output != :never_cut) == was_cut(entries, index, done)
     invariant seen.said_broken_pipe == complained_after_cut(entries, index, done)
+    invariant seen.writes_to_socket == got_socket(entries, index, done)
 
     :stage(subject, event) = entry.event else continue
     if subject != index { continue }
     match event {
+      :given_socket => seen.writes_to_socket = true
+
       // What's done to a stage's pipes after it has ended can't be why it ended.
       :given_end_of_input => if not has_ended { seen.was_given_end_of_input = true }
       :output_cut(written) => if not has_ended {

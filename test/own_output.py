@@ -47,6 +47,12 @@ for name, output in open_outputs():
         code, report = run(output, "echo dump", f"cat; {failure}")
         assert code == expected and ": stage 2 (" in report, (name, code, report)
 
+# A socket whose reader has left looks like a half-closed one. So the run fails, but nobody is blamed.
+ours, theirs = socket.socketpair()
+theirs.close()
+code, report = run(ours, "yes", "cat")
+assert code == 141 and "no stage is to blame" in report and "is a socket" in report, (code, report)
+
 # Of two separate failures the earlier is the culprit, even if it's the last stage's. The first stage
 # fails 3 ms after it. A busy machine can blur so short a gap, so the majority decides.
 os.mkfifo("alive")
