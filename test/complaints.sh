@@ -39,3 +39,7 @@ done
 for message in sigpipe 'Signal 13' 'failure writing output' 'signal 137' 'status 1410'; do
   run 3 "echo a; $until_cut; echo 'job: $message' >&2; exit 3" 'head -n 1'
 done
+
+# A longer number doesn't count even if it comes in two writes.
+run 3 "echo a; $until_cut; printf 'killed by signal 13' >&2; $until_heard; echo 7 >&2; exit 3" \
+  'head -n 1'

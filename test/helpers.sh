@@ -27,3 +27,6 @@ until_file() { echo "until [ -e $1 ]; do sleep 0.02; done"; }
 
 # A command that waits, without writing, until its output has lost its reader.
 until_cut='python3 -c "import select; p = select.poll(); p.register(1, 0); p.poll()"'
+
+# A command that waits until the runner has passed on a first message.
+until_heard='until [ -s err ]; do sleep 0.02; done'
