@@ -43,3 +43,18 @@ done
 # A longer number doesn't count even if it comes in two writes.
 run 3 "echo a; $until_cut; printf 'killed by signal 13' >&2; $until_heard; echo 7 >&2; exit 3" \
   'head -n 1'
+
+# Wherever a message is divided, it means what it does whole. But a phrase that began before the cut
+# isn't about the cut.
+divide() {
+  first="printf '$(printf %s "$1" | head -c "$2")' >&2; $until_heard"
+  rest="printf '$(printf %s "$1" | tail -c +$(($2 + 1)))' >&2"
+}
+for at in $(seq 10); do
+  for case in '0:signal 13' '0:status 141.' '3:signal 137' '3:status 1410'; do
+    divide "${case#*:}" $at
+    run "${case%:*}" "yes; $first; $rest; exit 3" 'head -n 1'
+  done
+  divide 'Broken pipe' $at
+  run 3 "$first; yes; $rest; exit 3" 'head -n 1'
+done
