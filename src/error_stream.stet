@@ -25,7 +25,7 @@ pub data ErrorStream { stage: Int, source: ConnId, echo: ConnId?, outside_output
 
 // Returns the stage's last messages, once it has closed the stream or the run is over.
 pub fn ErrorStream.watch(self) -> Tail {
-  var heard = Tail.new(), chunk = List<u8>()
+  var heard = Tail.new(), since_cut = Tail.new(), chunk = List<u8>()
   while Journal.phase() is not :over {
     if Journal.take_set_aside(@stage) is some(early) {
       @pass_on(edit heard, early)
@@ -34,7 +34,10 @@ pub fn ErrorStream.watch(self) -> Tail {
 
     chunk.clear()
     match tasks.cancel_on_wake(journal.changed, () => Net.read(@source, edit chunk, pipe_bytes)) {
-      :ok(_) => @hear(edit heard, chunk)
+      :ok(_) => {
+        @judge(edit since_cut, chunk)
+        @pass_on(edit heard, chunk)
+      }
       :closed => break
       :canceled | :timed_out => {}
       :malformed => panic("a pipe that's open can be read")
@@ -44,7 +47,9 @@ pub fn ErrorStream.watch(self) -> Tail {
   if Journal.take_set_aside(@stage) is some(early) { @pass_on(edit heard, early) }
 
   // A daemon that the stage started may hold the stream forever, so take only what's there now.
-  @hear(edit heard, read_waiting(@source))
+  rest = read_waiting(@source)
+  @judge(edit since_cut, concat([rest, "\n"]))  // The stream's end also ends a number.
+  @pass_on(edit heard, rest)
   heard
 }
 
@@ -70,13 +75,12 @@ fn read_waiting(source: ConnId) -> List<u8> {
   bytes
 }
 
-fn ErrorStream.hear(self, edit heard: Tail, chunk: [u8]) {
-  if mentions_broken_pipe(heard.last, chunk) and not Journal.has_complained(@stage) {
-    link.notice_outside_cut(@stage, @outside_output)
-    if Journal.is_cut(@stage) { record(@stage, :said_broken_pipe) }
-  }
-
-  @pass_on(edit heard, chunk)
+// Records a complaint, if `chunk` completes one. Only what's been said `since_cut` counts.
+fn ErrorStream.judge(self, edit since_cut: Tail, chunk: [u8]) {
+  link.notice_outside_cut(@stage, @outside_output)
+  if not Journal.is_cut(@stage) or Journal.has_complained(@stage) { return }
+  if mentions_broken_pipe(since_cut.last, chunk) { record(@stage, :said_broken_pipe) }
+  since_cut.add(chunk)
 }
 
 fn ErrorStream.pass_on(self, edit heard: Tail, chunk: [u8]) {
@@ -86,19 +90,18 @@ fn ErrorStream.pass_on(self, edit heard: Tail, chunk: [u8]) {
   if @echo is some(echo) { _ = Net.write(echo, chunk) }
 }
 
-// Whether a phrase ends in `chunk`. It may begin in the bytes that came `before`.
+// A phrase may begin in the bytes that came `before`.
 fn mentions_broken_pipe(before: [u8], chunk: [u8]) -> Bool {
-  broken_pipe_phrases.any(
-    phrase => has_phrase(concat([before.last_items(phrase.size - 1), chunk]), phrase)
-  )
+  text = concat([before, chunk])
+  broken_pipe_phrases.any(phrase => has_phrase(text, phrase))
 }
 
-// A phrase that ends in a number needs just that number, since "signal 137" is no broken pipe.
+// A phrase that ends in a number needs the byte after it too, since "signal 137" is no broken pipe.
 fn has_phrase(text: [u8], phrase: [u8]) -> Bool {
   var rest = text
   while rest.cut_bytes(phrase) is (_, some(after)) {
-    is_longer_number = phrase.last() is some('0'..='9') and after.first() is some('0'..='9')
-    if not is_longer_number { return true }
+    if phrase.last() is not some('0'..='9') { return true }
+    if after.first() is some(next) and not next.is_digit() { return true }
     rest = after
   }
 
@@ -107,13 +110,13 @@ fn has_phrase(text: [u8], phrase: [u8]) -> Bool {
 
 expect mentions_broken_pipe("", "Error: write EPIPE\n")
 expect not mentions_broken_pipe("", "CODEPIPELINE failed\n")
-expect not mentions_broken_pipe("Error: write EPIPE", "\n")
+expect not mentions_broken_pipe("", "killed by signal 13")
 expect not mentions_broken_pipe("", "killed by signal 137\n")
 expect mentions_broken_pipe("", "killed by signal 137\nkilled by signal 13\n")
 expect mentions_broken_pipe("", "Broken pipe50% done")
 
 test "a phrase is found wherever the reads divide it" {
-  message = each(broken_pipe_phrases)
+  message = "{each(broken_pipe_phrases)}\n"
   at = each(0..message.size)
   expect mentions_broken_pipe(message[..at], message[at..])
 }
