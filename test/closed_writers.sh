@@ -20,4 +20,6 @@ fails_after_closing() {
   never_says 'stage 1 had its output cut'
 }
 
-fails_after_closing 1048576 600000
+for pipe in 4096 65536 131072 262144 1048576; do
+  for size in 0 $((pipe / 2 + 1)) $pipe $((pipe + 32768)); do fails_after_closing $pipe $size; done
+done
