@@ -2,7 +2,7 @@
 import net { ConnId, Net }
 import tasks
 import ./journal { Journal, record }
-import ./link { pipe_bytes }
+import ./link { largest_pipe_bytes, pipe_bytes }
 import ./tail { Tail }
 
 // How programs word a write to a closed pipe. README.md lists these for the user.
@@ -15,9 +15,6 @@ const broken_pipe_phrases: List<Text> = [
   "status 141",              // tar, of its compressor
   "Failure writing output",  // curl
 ]
-
-// By default, Linux lets a stage enlarge a pipe up to this size.
-const largest_pipe_bytes = 1 << 20
 
 // `echo` is where the messages are passed on to, if anywhere. Only the last stage has an
 // `outside_output`.

@@ -13,6 +13,9 @@ import ./timeline { Written }
 // This is what a pipe holds, unless a stage enlarges it.
 pub const pipe_bytes = 64 << 10
 
+// By default, Linux lets a stage enlarge a pipe up to this size.
+pub const largest_pipe_bytes = 1 << 20
+
 // `writer` is the index of the stage that writes to `source`, and sends its error messages to
 // `errors`. The next stage reads from `sink`.
 pub data Link { writer: Int, source: ConnId, errors: ConnId, sink: ConnId } where source != errors
@@ -147,13 +150,14 @@ fn Link.cut_writer(self, sent: Tail, had_more: Bool) {
   error_stream.set_aside_unread(@writer, @errors)
 
   // A writer that has already closed its side can't be hurt by the cut. That only shows behind the
-  // data in its pipe, so one read empties the pipe and another looks for the end.
+  // data in its pipe, so the pipe is emptied.
   var discarded = List<u8>()
   discarded.reserve(2 * pipe_bytes)
-  for _ in 0..2 {
-    if Net.read_some(@source, edit discarded, pipe_bytes) is :closed {
-      record(@writer, :closed_output)
-      return
+  while discarded.size <= largest_pipe_bytes {
+    match Net.read_some(@source, edit discarded, pipe_bytes) {
+      :closed => return record(@writer, :closed_output)
+      :ok(0) | :broken => break
+      :ok(_) => {}
     }
   }
 
