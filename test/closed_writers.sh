@@ -23,3 +23,10 @@ fails_after_closing() {
 for pipe in 4096 65536 131072 262144 1048576; do
   for size in 0 $((pipe / 2 + 1)) $pipe $((pipe + 32768)); do fails_after_closing $pipe $size; done
 done
+
+# The report doesn't say that its reader was there, when it had gone.
+rm closed
+run 141 "exec >&-; touch closed; $(until_file left); sleep 0.3; kill -PIPE \$\$" \
+  "$(until_file closed); exec <&-; touch left"
+says 'the pipe that broke was some other one'
+never_says 'reader was still there'
