@@ -91,7 +91,7 @@ fn caveat(stage: Observed) -> Str? {
   if symptom is :broken_pipe and stage.writes_to_socket {
     "Its output is a socket, so the runner can't tell whether its reader had left."
   } else if symptom is :broken_pipe {
-    "Its reader was still there, so the pipe that broke was some other one."
+    "Its output hadn't been cut, so the pipe that broke was some other one."
   } else if symptom is :error and stage.output is not :never_cut {
     "Its reader had already gone, but nothing shows that this is why."
   } else {
