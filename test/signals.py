@@ -118,6 +118,15 @@ wait_for("ready")
 runner.terminate()
 report_of(runner, -signal.SIGTERM)
 
+# Bash makes the logger in `2> >(logger)` a child of the runner. It's no part of the pipeline, and has
+# to live to get the report.
+runner = subprocess.Popen(
+    ["bash", "-c", 'exec "$0" "$1" 2> >(cat > log)', PROGRAM, SLEEPER], start_new_session=True)
+wait_for("pid")
+runner.terminate()
+assert runner.wait(20) == -signal.SIGTERM
+assert "interrupted by SIGTERM" in wait_for("log")
+
 # Under nohup, a hangup changes nothing.
 runner = start("echo > ready; sleep 0.3", ignoring=signal.SIGHUP)
 wait_for("ready")
