@@ -22,13 +22,13 @@ def wait_for(name):
     return text
 
 
-def start(*stages, ignoring=None):
+def start(*stages, ignoring=None, under=()):
     def set_signals():
         for number in signal.SIGINT, signal.SIGTERM, signal.SIGHUP, signal.SIGQUIT:
             signal.signal(number, signal.SIG_IGN if number == ignoring else signal.SIG_DFL)
 
     return subprocess.Popen(
-        [PROGRAM, *stages], stdin=subprocess.DEVNULL, stdout=subprocess.DEVNULL,
+        [*under, PROGRAM, *stages], stdin=subprocess.DEVNULL, stdout=subprocess.DEVNULL,
         stderr=subprocess.PIPE, text=True, start_new_session=True, preexec_fn=set_signals)
 
 
@@ -126,6 +126,19 @@ wait_for("pid")
 runner.terminate()
 assert runner.wait(20) == -signal.SIGTERM
 assert "interrupted by SIGTERM" in wait_for("log")
+
+# No child that the runner began with is signaled or waited for, whatever the signal.
+for number in signal.SIGTERM, signal.SIGHUP, signal.SIGINT, signal.SIGQUIT:
+    for traps in "", "trap '' TERM HUP;":
+        bystander = f"({traps} exec sleep 30) 2> /dev/null & echo $! > bystander"
+        runner = start(SLEEPER, "cat", under=["sh", "-c", f'{bystander}; exec "$0" "$@"'])
+        pid = int(wait_for("bystander"))
+        command = int(wait_for("pid"))
+        runner.send_signal(number)
+        report_of(runner, -number)
+        assert is_running(pid), "the bystander was killed"
+        assert not is_running(command), "the command is still running"
+        os.kill(pid, signal.SIGKILL)
 
 # Under nohup, a hangup changes nothing.
 runner = start("echo > ready; sleep 0.3", ignoring=signal.SIGHUP)
