@@ -31,13 +31,17 @@ pub fn forward_to(stages: [ChildId]) {
   // A shell that's signaled dies and leaves its command running, so that is adopted and signaled in
   // turn. If the system can't do that, the stages themselves are still stopped.
   _ = Exec.adopt_orphans()
+
+  // The runner may have begun with children of its own, such as the logger in `2> >(logger)`.
+  bystanders = other_children()
   for stage in reverse stages {
     _ = Exec.signal(stage, signal, false)
     _ = Exec.signal(stage, :cont, false)  // A stopped stage can't act on the signal.
   }
 
   // The links may all close before the last orphan has finished cleaning up.
-  tasks.uncanceled(forever, () => signal_orphans(stages, signal))
+  spared = bystanders else return
+  tasks.uncanceled(forever, () => signal_orphans(stages, spared, signal))
 }
 
 // A terminal has sent these to the stages too, and many programs take a second as "skip cleanup".
@@ -45,16 +49,18 @@ fn came_from_keyboard(signal: SignalKind) -> Bool {
   signal is :int | :quit and unix.Stream.all.any(stream => Terminal.is_terminal(stream))
 }
 
-fn signal_orphans(stages: [ChildId], signal: SignalKind) {
+// Returns the process IDs of the children that aren't stages, if the system can list them.
+fn other_children() -> List<Int>? {
+  if Exec.adopted() is :ok(pids) { pids } else { none }
+}
+
+fn signal_orphans(stages: [ChildId], spared: [Int], signal: SignalKind) {
   var signaled = Set<Int>()
   while tasks.sleep(orphan_poll) is :woke {
     // This is asked first, so that the list has the orphans of every stage that counts as ended.
     have_ended = stages.all(stage => Exec.has_ended(stage))
-    orphans = match Exec.adopted() {
-      :ok(found) => found
-      :failed(_) => return
-    }
-
+    children = other_children() else return
+    orphans = children.filter(pid => not spared.has(pid))
     if have_ended and orphans.is_empty() { return }
     for pid in orphans {
       if signaled.add(pid) {
