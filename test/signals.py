@@ -79,6 +79,27 @@ wait_for("ready")
 runner.terminate()
 assert "| tidied" in report_of(runner, -signal.SIGTERM)
 
+# So does one that was signaled with the whole group, as by `timeout` or `systemctl stop`. The runner is
+# stopped meanwhile, so that the stages' shells are sure to die before it can adopt their commands.
+TIDY = ("sh -c 'trap \"sleep 0.3; echo tidying >&2; echo > tidied; exit 1\" TERM HUP; echo $PPID > pid;"
+        " for i in $(seq 1000); do sleep 0.02; done'; true")
+
+
+def check_cleanup(number, *stages):
+    runner = start(*stages)
+    shell = int(wait_for("pid"))
+    runner.send_signal(signal.SIGSTOP)
+    os.waitpid(runner.pid, os.WUNTRACED)
+    os.killpg(runner.pid, number)
+    while is_running(shell):
+        time.sleep(0.005)
+    runner.send_signal(signal.SIGCONT)
+    assert "| tidying" in report_of(runner, -number), (number, stages)
+    wait_for("tidied")
+
+
+check_cleanup(signal.SIGTERM, TIDY, "cat")
+
 # The stages get SIGHUP for a SIGHUP, and SIGTERM for the others. Even if they all exit with 0 then,
 # the runner ends by the signal that it got.
 for number in signal.SIGTERM, signal.SIGHUP, signal.SIGINT, signal.SIGQUIT:
