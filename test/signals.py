@@ -98,7 +98,18 @@ def check_cleanup(number, *stages):
     wait_for("tidied")
 
 
-check_cleanup(signal.SIGTERM, TIDY, "cat")
+for number in signal.SIGTERM, signal.SIGHUP:
+    for before in [], ["sleep 30"]:
+        for after in [], ["cat"]:
+            check_cleanup(number, *before, TIDY, *after)
+
+# But a daemon that holds the stage's standard error doesn't keep the runner for good.
+runner = start("(setsid sleep 40 > /dev/null & echo $! > daemon); " + SLEEPER)
+pid = int(wait_for("daemon"))
+wait_for("pid")
+runner.terminate()
+report_of(runner, -signal.SIGTERM)
+os.kill(pid, signal.SIGKILL)
 
 # The stages get SIGHUP for a SIGHUP, and SIGTERM for the others. Even if they all exit with 0 then,
 # the runner ends by the signal that it got.
