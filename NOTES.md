@@ -48,4 +48,7 @@
   stages' shells are killed within two seconds.
 - The stages are sent SIGHUP for a SIGHUP, and SIGTERM for the others. On a terminal, SIGINT and SIGQUIT
   are taken to be from the keyboard, and aren't sent again.
+- If one of those four signals kills a stage's shell, the runner waits up to five more seconds for that
+  stage's standard error to close, so that a command that got the signal too can finish cleaning up.
+- Children that the runner began with, as in `2> >(logger)`, are never signaled or waited for.
 - Stages don't get the environment variables whose names begin with `STET_`.

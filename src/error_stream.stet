@@ -16,6 +16,9 @@ const broken_pipe_phrases: List<Text> = [
   "Failure writing output",  // curl
 ]
 
+// This leaves time to report, since `docker stop` waits ten seconds.
+const cleanup_time = 5s
+
 // `echo` is where the messages are passed on to, if anywhere. Only the last stage has an
 // `outside_output`.
 pub data ErrorStream { stage: Int, source: ConnId, echo: ConnId?, outside_output: ConnId? }
@@ -31,10 +34,7 @@ pub fn ErrorStream.watch(self) -> Tail {
 
     chunk.clear()
     match tasks.cancel_on_wake(journal.changed, () => Net.read(@source, edit chunk, pipe_bytes)) {
-      :ok(_) => {
-        @judge(edit since_cut, chunk)
-        @pass_on(edit heard, chunk)
-      }
+      :ok(_) => @hear(edit heard, edit since_cut, chunk)
       :closed => break
       :canceled | :timed_out => {}
       :malformed => panic("a pipe that's open can be read")
@@ -43,11 +43,26 @@ pub fn ErrorStream.watch(self) -> Tail {
 
   if Journal.take_set_aside(@stage) is some(early) { @pass_on(edit heard, early) }
 
+  if Journal.was_terminated(@stage) { @hear_cleanup(edit heard, edit since_cut) }
+
   // A daemon that the stage started may hold the stream forever, so take only what's there now.
   rest = read_waiting(@source)
   @judge(edit since_cut, concat([rest, "\n"]))  // The stream's end also ends a number.
   @pass_on(edit heard, rest)
   heard
+}
+
+// A signal to the whole group kills a stage's shell at once, while its command may be cleaning up.
+// Closing the stream would kill that command at its next message.
+fn ErrorStream.hear_cleanup(self, edit heard: Tail, edit since_cut: Tail) {
+  deadline = Clock.monotonic() + cleanup_time
+  loop {
+    var chunk = List<u8>()
+    time_left = deadline - Clock.monotonic()
+    outcome = tasks.limit_waits(time_left, () => Net.read(@source, edit chunk, pipe_bytes))
+    if outcome is not :ok(_) { return }
+    @hear(edit heard, edit since_cut, chunk)
+  }
 }
 
 // Call this just before cutting the stage's output. Messages that its watcher hasn't yet read from
@@ -70,6 +85,11 @@ fn read_waiting(source: ConnId) -> List<u8> {
   while Net.read_some(source, edit bytes, largest_pipe_bytes - bytes.size) is :ok(count)
     and count > 0 {}
   bytes
+}
+
+fn ErrorStream.hear(self, edit heard: Tail, edit since_cut: Tail, chunk: [u8]) {
+  @judge(edit since_cut, chunk)
+  @pass_on(edit heard, chunk)
 }
 
 // Records a complaint, if `chunk` completes one. Only what's been said `since_cut` counts.

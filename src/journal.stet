@@ -8,6 +8,7 @@ pub shared port Journal = Recorder {
   entries,
   is_cut,
   has_complained,
+  was_terminated,
   set_aside,
   take_set_aside,
   interruption,
@@ -40,6 +41,11 @@ pub fn Recorder.is_cut(self, stage: Int) -> Bool { @has(stage, event => event is
 
 pub fn Recorder.has_complained(self, stage: Int) -> Bool {
   @has(stage, event => event is :said_broken_pipe)
+}
+
+// Whether the stage's shell died of SIGHUP, SIGINT, SIGQUIT or SIGTERM.
+pub fn Recorder.was_terminated(self, stage: Int) -> Bool {
+  @has(stage, event => event is :ended(:killed(1..=3 | 15)))
 }
 
 fn Recorder.has(self, stage: Int, is_wanted: fn(StageEvent) -> Bool) -> Bool {
