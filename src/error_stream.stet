@@ -104,7 +104,7 @@ fn ErrorStream.pass_on(self, edit heard: Tail, chunk: [u8]) {
   heard.add(chunk)
 
   // The pipeline matters more than its messages, so it carries on if nobody is reading them.
-  if @echo is some(echo) { _ = Net.write(echo, chunk) }
+  if @echo is some(echo) { _ = net.write_counted(echo, chunk, forever) }
 }
 
 // A phrase may begin in the bytes that came `before`.
