@@ -56,3 +56,18 @@ run_into_head 3 "$complain; until [ -s err ]; do sleep 0.02; done; echo a; $unti
 
 # With a `cat` after it, the stage needn't wait for that.
 run_into_head 3 "$complain; echo a; sleep 0.1; trap '' PIPE; yes 2> /dev/null; exit 3" cat
+
+# run_last_stalled CODE STAGE is like run_stalled, but it's the runner's own reader that leaves.
+run_last_stalled() {
+  rm -f finished
+  {
+    {
+      code=0
+      timeout -s KILL 50 "$PROGRAM" "$stall; $2; touch finished; exit 3" 2>&3 || code=$?
+      echo $code > code
+    } | head -n 1 > out
+  } 3>&1 | { timeout 50 sh -c "$(until_file finished)"; tr -d '\0' > err; }
+  [ "$(cat code)" = "$1" ] || fail "$2: expected exit code $1, but got $(cat code)"
+}
+
+run_last_stalled 3 "$complain; sleep 0.5; echo a; $until_cut"
