@@ -71,3 +71,13 @@ run_last_stalled() {
 }
 
 run_last_stalled 3 "$complain; sleep 0.5; echo a; $until_cut"
+
+# Only what's said after the cut decides, however soon after, and every message is passed on in order.
+for before in warning 'Broken pipe'; do
+  for case in '3:disk full' '0:Broken pipe'; do
+    after=${case#*:}
+    run_last_stalled "${case%:*}" \
+      "echo $before >&2; sleep 0.5; trap '' PIPE; while echo a 2>&-; do :; done; echo $after >&2"
+    [ "$(head -n 2 err)" = "$(printf '%s\n' "$before" "$after")" ] || fail "messages were lost"
+  done
+done
