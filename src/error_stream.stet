@@ -19,6 +19,9 @@ const broken_pipe_phrases: List<Text> = [
 // This leaves time to report, since `docker stop` waits ten seconds.
 const cleanup_time = 5s
 
+const read_ahead_bytes = 1 << 20
+const read_ahead_poll = 10ms
+
 // `echo` is where the messages are passed on to, if anywhere. Only the last stage has an
 // `outside_output`.
 pub data ErrorStream { stage: Int, source: ConnId, echo: ConnId?, outside_output: ConnId? }
@@ -104,7 +107,27 @@ fn ErrorStream.pass_on(self, edit heard: Tail, chunk: [u8]) {
   heard.add(chunk)
 
   // The pipeline matters more than its messages, so it carries on if nobody is reading them.
-  if @echo is some(echo) { _ = net.write_counted(echo, chunk, forever) }
+  echo = @echo else return
+  _ = tasks.cancel_when(
+    () => net.write_counted(echo, chunk, forever),
+    () => {
+      @read_ahead()
+      _ = tasks.sleep(forever)  // Returning would cancel the write.
+    },
+  )
+}
+
+// No link sets aside the last stage's messages before its cut. So while the watcher is held up,
+// this sets aside those that come while the runner's own reader is still there.
+fn ErrorStream.read_ahead(self) {
+  output = @outside_output else return
+  var early = List<u8>()
+  while early.size < read_ahead_bytes and tasks.sleep(read_ahead_poll) is :woke {
+    if Net.peek(output) is :broken or Journal.phase() is :over { break }
+    early.extend(read_waiting(@source))
+  }
+
+  if not early.is_empty() { Journal.set_aside(@stage, early) }
 }
 
 // A phrase may begin in the bytes that came `before`.

@@ -23,7 +23,7 @@ pub type Recorder {
   began: MonotonicTime,
   recorded: List<Entry> = [],
   current_phase: Phase = :preparing,
-  unread_at_cut: Map<Int, List<u8>> = Map(),  // error messages, by stage
+  early_messages: Map<Int, List<u8>> = Map(),  // by stage
 }
 
 pub type Phase = preparing | running | over
@@ -54,14 +54,14 @@ fn Recorder.has(self, stage: Int, is_wanted: fn(StageEvent) -> Bool) -> Bool {
   )
 }
 
-// A stage's output is only cut once, so this never replaces anything.
+// Keeps messages from before the stage's cut, until its watcher takes them.
 pub fn Recorder.set_aside(edit self, stage: Int, take messages: List<u8>) {
-  @unread_at_cut[stage] = messages
+  @early_messages.get_or_insert(stage, []).append(messages)
   changed.wake_all()
 }
 
 pub fn Recorder.take_set_aside(edit self, stage: Int) -> List<u8>? {
-  @unread_at_cut.swap_remove(stage)
+  @early_messages.swap_remove(stage)
 }
 
 pub fn Recorder.interruption(self) -> SignalKind? { timeline.interruption(@recorded) }
