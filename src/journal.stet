@@ -31,6 +31,9 @@ pub type Phase = preparing | running | over
 pub fn Recorder.new() -> Recorder { Recorder { began: Clock.monotonic() } }
 
 pub fn Recorder.add(edit self, now: MonotonicTime, event: Event) {
+  // No event is dropped, changed or put out of order.
+  claim @recorded == old @recorded + [Entry { at: now - @began, event }]
+
   @recorded.push(Entry { at: now - @began, event })
   if event is :interrupted(_) { changed.wake_all() }
 }
@@ -79,5 +82,8 @@ pub fn await_phase(phase: Phase) {
 }
 
 pub fn record(stage: Int, event: StageEvent) {
+  claim Journal.add.calls.size == 1
+  claim before Journal.add(_, added) { added == Event.stage(stage, event) }
+
   Journal.add(Clock.monotonic(), :stage(stage, event))
 }

@@ -146,6 +146,13 @@ fn Link.cut_writer(self, sent: Tail, had_more: Bool) {
     }
   }
 
+  // A cut is never passed off as the writer's own close, or its broken pipe would fail the run.
+  claim before record(_, event) {
+    if event == :closed_output {
+      last Net.read_some(from, _, _) returned :closed and from == @source
+    }
+  }
+
   record(@writer + 1, :closed_input)
   error_stream.set_aside_unread(@writer, @errors)
 

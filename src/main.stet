@@ -35,6 +35,12 @@ fn print_report(run: Run, options: Options) {
 }
 
 fn main() -> u8 {
+  // The stages that were asked for are run, once.
+  claim cli.read failed _ or runner.run_pipeline.calls.size == 1
+  claim before runner.run_pipeline(commands, _) {
+    last cli.read<Options> returned options and commands == options.stages
+  }
+
   // The exit code is the diagnosis of the run that took place, and a failure is always reported.
   claim every runner.run_pipeline returned run { result == diagnosis.exit_code(run.stages()) }
   claim if result != 0 { print_report called or runner.run_pipeline never returned _ }
