@@ -1,11 +1,19 @@
 # Notes
 
 ## Open questions
-- **Should the runner relay the last stage's output too, when that's a pipe?** It doesn't, so it can't
-  always tell whether that stage's "Broken pipe" came before or after the runner's own reader left.
-  We count the message if that reader has gone when it's read, so that `whichstage … | head` succeeds.
-  But an unrelated one can then hide a failure, against rule 4. Relaying would close that gap, at the
-  cost of one more copy of the data.
+- **Should the runner relay the last stage's output too, when that's a pipe or a socket?** It doesn't.
+  So an unrelated "Broken pipe" or SIGPIPE, just before the runner's own reader leaves, can hide a
+  failure, against rule 4. And a reader that leaves a socket fails the run. Relaying would mend both,
+  but it breaks rule 6: two runs that write whole lines to one pipe would have them torn.
+- **Should an interruption stop every process of a stage?** It reaches a command only once its shell
+  has died. So a loader under a shell that traps SIGTERM runs on, sees its input end, and may commit
+  half of it. A process that was left behind earlier isn't signaled either, and the runner waits as
+  long as it keeps a link open. Signaling them all would also stop daemons that were meant to stay.
+- **Has a stage choked, if its writer closed its output but only failed long after?** We say yes, since
+  a failing writer may close first and clean up slowly. The alternative is to list both separately.
+- **Does a complaint count if it comes after the stage's exit, from a process that it left behind?** It
+  does while the run lasts, since a stage's messages may pass through a filter. But it can then excuse
+  an unrelated failure. The alternative is to count only what was written before the exit.
 - **Does `signal 137` count as the phrase `signal 13`?** We say no, and the same for `status 1410`.
   It names another signal, so by rule 4 it mustn't excuse a failure.
 - **Has an interrupted stage lost its reader, if it had written, exited with an ordinary error after

@@ -72,9 +72,12 @@ A longer number, as in `signal 137`, doesn't count. A stage that exits with an e
 these phrases is still blamed when its reader succeeded, as `wget -qO-` is in front of `head`.
 
 The last stage writes straight to the runner's own output, so the runner can't tell exactly when that
-reader left. A message counts as a complaint if the reader has gone by the time the runner reads it.
-So one from just before can excuse a failure, and so can an older one if the runner's own standard
-error is being read slowly. To rule that out, add `cat` as the last stage.
+reader left. A message or a SIGPIPE counts if the reader has gone by the time the runner sees it, so
+one from just before can excuse a failure. So can an older message, if over a megabyte of them is
+waiting for a slow reader of standard error. To rule that out, add `cat` as the last stage.
+
+If that output is a socket, as under systemd, the runner usually can't see its reader leave at all,
+and a last stage that loses it fails the run.
 
 The runner can't see whether a stage has read what's in its pipe. So one that fails for a reason of
 its own, after its cut-off input has ended, is taken to have choked. The report shows that stage's
@@ -96,12 +99,14 @@ error or a crash.
 
 **The diagnosis** is proved for any pipeline, given what was observed of each stage
 (src/diagnosis.stet):
-- A stage killed by a broken pipe is never blamed when its reader finished successfully.
+- A stage killed by a broken pipe is never blamed when its reader finished successfully, or when its
+  output is a socket.
 - A failure is only put down to another stage if every link between them had a closed pipe, or every
   link had an end of input. Each stage in between is put down to the same cause. A chain of lost
   readers never passes through a stage that succeeded.
 - A stage with a failure of its own is blamed, or listed as interrupted if it was. That covers every
-  missing command and every kill from outside. It also covers an ordinary error or a crash that
+  missing command and every kill from outside, unless it looks like a crash, a SIGPIPE or an ordinary
+  error, as a real-time signal does under a shell. It also covers an ordinary error or a crash that
   showed no broken pipe, if neither side can explain it: its input hadn't ended or all the stages
   before it succeeded, and its output hadn't been cut after it wrote or its reader succeeded.
 - A stage that showed a broken pipe is never a cause.
@@ -119,13 +124,16 @@ input or a cut counts exactly when it was recorded before the stage's exit, and 
 when it was recorded after such a cut. The status and its time are the recorded ones.
 
 **The runner** is proved to do these things, whatever the system answers (src/link.stet,
-src/tail.stet, src/runner.stet and src/main.stet):
+src/tail.stet, src/journal.stet, src/runner.stet and src/main.stet):
+- The stages on a valid command line are all handed to the runner, once.
+- Recording an event adds it to the end of the timeline, under the stage that it was recorded for.
 - A link writes just what it read, in order, and reads no more until all of that has been accepted.
 - A link's count is the sum of what the reader's pipe accepted, and the data that it keeps for the
   report is the end of those bytes.
 - A link closes neither pipe until it has recorded why, and has closed both when it finishes. It
   records an end of input only after the writer's output has ended.
-- A stage's exit is recorded with the status that the system gave.
+- A stage's exit is recorded with the status that the system gave, and no sleep or wait on a pipe
+  comes in between.
 - Once a pipeline has run, the program exits with the diagnosis's code, or by the signal that was
   recorded as interrupting it. It prints a report if that's anything but 0.
 
@@ -133,9 +141,10 @@ The proofs stop at the system's calls. They take its answers on trust, and don't
 ends, or that it never panics. That every stage has ended before the diagnosis is checked on each run.
 
 **Only tested,** mostly by running real pipelines (test/):
-- that each stage is connected to the right pipes, and its count and messages are kept under its number
+- that each stage is started on the right pipes, and its count and messages are kept under its number
 - that the order in which events are recorded is the order in which the stages could notice them
 - which messages count as complaints, and that those from before a cut don't
-- whether a stage had written, and whether the runner's own reader has left
-- catching signals, and passing them on
+- whether a stage had written or closed its output, and whether the runner's own reader has left
+- passing on the stages' messages (and slow/ tries a reader that stalls for a minute)
+- catching signals, passing them on, and waiting for cleanup
 - the report's wording, and that it agrees with the diagnosis
