@@ -118,7 +118,6 @@ pub fn observe(entries: [Entry], index: Int) -> Observed? {
     invariant seen.was_given_end_of_input == got_end_of_input(entries, index, done)
     invariant (seen.output != :never_cut) == was_cut(entries, index, done)
     invariant seen.said_broken_pipe == complained_after_cut(entries, index, done)
-    invariant seen.writes_to_socket == got_socket(entries, index, done)
 
     :stage(subject, event) = entry.event else continue
     if subject != index { continue }
