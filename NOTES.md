@@ -1,24 +1,10 @@
 # Notes
 
 ## Open questions
-- **Should the runner relay the last stage's output too, when that's a pipe or a socket?** It doesn't.
-  So an unrelated "Broken pipe" or SIGPIPE, just before the runner's own reader leaves, can hide a
-  failure, against rule 4. And a reader that leaves a socket fails the run. Relaying would mend both,
-  but it breaks rule 6: two runs that write whole lines to one pipe would have them torn.
 - **Should an interruption stop every process of a stage?** It reaches a command only once its shell
   has died. So a loader under a shell that traps SIGTERM runs on, sees its input end, and may commit
   half of it. A process that was left behind earlier isn't signaled either, and the runner waits as
   long as it keeps a link open. Signaling them all would also stop daemons that were meant to stay.
-- **Has a stage choked, if its writer closed its output but only failed long after?** We say yes, since
-  a failing writer may close first and clean up slowly. The alternative is to list both separately.
-- **Does a complaint count if it comes after the stage's exit, from a process that it left behind?** It
-  does while the run lasts, since a stage's messages may pass through a filter. But it can then excuse
-  an unrelated failure. The alternative is to count only what was written before the exit.
-- **Does `signal 137` count as the phrase `signal 13`?** We say no, and the same for `status 1410`.
-  It names another signal, so by rule 4 it mustn't excuse a failure.
-- **Has an interrupted stage lost its reader, if it had written, exited with an ordinary error after
-  the cut, and its reader failed?** We list it as interrupted unless it showed a broken pipe, since
-  the request to stop is the likelier reason. It isn't blamed either way.
 
 ## Rules that must always hold
 1. A stage killed by a broken pipe is never blamed when its reader finished successfully.
@@ -26,7 +12,9 @@
    link between them. Any other failure is reported separately.
 3. A stage that only choked on cut-off input, or lost its reader, isn't named as the culprit.
 4. A run never looks successful if a stage failed, unless that stage showed a broken pipe after
-   its reader had left on purpose.
+   its reader had left on purpose. This has one limit: a broken pipe that the last stage shows just
+   before the runner's own reader leaves can pass for one just after. With `cat` added as the last
+   stage, the rule holds in full for the stage before it.
 5. The byte count for each link is exactly what was passed along it.
 6. My data goes through unchanged, and each stage sees its input end and its reader leave, as it
    would in a shell.
@@ -42,10 +30,15 @@
 - A shell reports signal N as exit code 128 + N, so the codes 129 to 159 count as those signals.
 - A missing command (126 or 127), or a kill from outside such as SIGKILL, is never put down to another
   stage. A crash may be.
+- A stage has choked even if its writer failed long after closing its output.
+- A complaint from a process that a stage left behind counts while the run lasts.
+- `signal 137` and `status 1410` aren't complaints.
 - The first stage reads the runner's own input, and the last writes to its own output. Those aren't
-  links, so they have no byte count, and the report has no last data for stage 1.
+  links, so they have no byte count, and the report has no last data for stage 1. The last stage's
+  output is never relayed, since that would tear the lines of two runs that share a pipe.
 - If the runner's own reader is seen to leave, that counts as leaving on purpose. On a socket it usually
-  can't be seen. A last stage that dies of SIGPIPE there isn't blamed, but the run fails with 141.
+  can't be seen, so a reader that leaves one may fail the run. A last stage that dies of SIGPIPE there
+  isn't blamed, but the run fails with 141.
 - A stage's standard error is always a pipe. The stage runs on if nobody reads the runner's own.
 - The run is over when every stage has exited and every link has closed. A process that was left
   behind isn't killed, but its standard error is closed then.
@@ -54,6 +47,7 @@
   100 ms before, aren't blamed. The runner waits for them, reports, and ends by that signal. A second
   SIGINT, 200 ms or more later, or a SIGTERM five seconds later, ends it with no report, and the
   stages' shells are killed within two seconds.
+- An interrupted stage that shows no broken pipe is listed as interrupted.
 - The stages are sent SIGHUP for a SIGHUP, and SIGTERM for the others. On a terminal, SIGINT and SIGQUIT
   are taken to be from the keyboard, and aren't sent again.
 - If one of those four signals kills a stage's shell, the runner waits up to five more seconds for that

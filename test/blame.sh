@@ -21,6 +21,11 @@ run 1 'head -c 100000 archive.tgz' gunzip 'tar -t'
 says 'Likely culprit: stage 2 (gunzip)'
 says 'The last data it was sent, of 100,000 bytes:'
 
+# A stage has choked even if its writer only fails long after closing its output.
+run 3 -q 'echo a; exec >&-; sleep 2; exit 3' "cat; echo 'bad row' >&2; exit 7"
+prints a
+says 'exited with 7 on cut-off input from stage 1'
+
 # A failure in the middle reaches both ends.
 run 9 yes cat 'read line; echo "bad row: $line" >&2; exit 9' sort 'grep -q total'
 says 'Likely culprit: stage 3'
