@@ -1,0 +1,48 @@
+#!/bin/sh
+# Stopping a run reaches a loader under shells that trap the signal, and spares cleanup and daemons.
+set -e
+. "$(dirname "$0")/helpers.sh"
+
+# Prints a command that sends the runner a signal when it has written half of its rows.
+half_then() { echo "seq 500; sleep 0.5; kill -$1 \$PPID; sleep 5; seq 500"; }
+
+load="sh -c 'n=\$(wc -l); echo committed \$n'"
+roll_back="trap 'echo rolled back; exit 1' TERM"
+
+run 143 -q "$(half_then TERM)" "$roll_back; $load"
+prints 'rolled back'
+says 'interrupted by SIGTERM'
+
+# Each of several shells runs its trap, from the inside out.
+printf '%s\n' "trap 'echo inner; exit 1' HUP" "$load" > load.sh
+run 129 -q "$(half_then HUP)" "trap 'echo outer; exit 1' HUP; sh load.sh"
+prints 'inner
+outer'
+says 'interrupted by SIGHUP'
+
+# The writer is in the loader's own stage.
+run 143 -q "$roll_back; ($(half_then TERM)) | $load"
+prints 'rolled back'
+says 'interrupted by SIGTERM'
+
+# `timeout` puts the loader in another process group.
+run 143 -q "$(half_then TERM)" "$roll_back; timeout 20 $load"
+prints 'rolled back'
+says 'interrupted by SIGTERM'
+
+# A command that a trap starts runs to its end.
+run 143 -q "$(half_then TERM)" "trap 'sleep 1 && echo tidied; exit 1' TERM; sleep 20"
+prints tidied
+says 'interrupted by SIGTERM'
+
+# It does so too if the whole group was signaled, and it began before the runner could look.
+printf '%s\n' "trap 'trap : TERM; sleep 1 && echo tidied; exit 1' TERM" 'sleep 20' > tidy.sh
+run 124 "timeout 1 \"\$(readlink /proc/\$PPID/exe)\" -q 'sleep 20' '. ./tidy.sh'"
+prints tidied
+says 'interrupted by SIGTERM'
+
+# A daemon and its children are left alone.
+run 143 -q "$(half_then TERM)" \
+  "( (sleep 1.5 && echo alive > seen) > /dev/null 2>&1 & ); trap 'sleep 2; cat seen; exit 1' TERM; sleep 20"
+prints alive
+says 'interrupted by SIGTERM'
