@@ -1,0 +1,99 @@
+#!/usr/bin/env python3
+"""Whatever a loader runs under, it's told to stop before its input ends, and all cleanup finishes."""
+import os
+import random
+import shlex
+import signal
+import sys
+import time
+from concurrent.futures import ThreadPoolExecutor
+
+from signal_helpers import report_of, start, wait_for
+
+PYTHON = f"{shlex.quote(sys.executable)} -IS"
+
+# This keeps the signal pending, so that it can tell exactly which came first.
+with open("loader.py", "w") as file:
+    file.write("""
+import select, signal
+stops = {signal.SIGTERM, signal.SIGHUP}
+signal.pthread_sigmask(signal.SIG_BLOCK, stops)
+print(file=open("ready", "w"), flush=True)
+while not stops & signal.sigpending() and not select.select([0], [], [], 0.05)[0]:
+    pass
+print("told" if stops & signal.sigpending() else "committed", file=open("fate", "w"), flush=True)
+""")
+
+LOADER = f"{PYTHON} ../loader.py"
+WRITER = "sleep 30"
+
+
+def shell(line, name="sh"):
+    return f"{name} -c {shlex.quote(line)}"
+
+
+# The cleanup fails if its command is signaled, or if the shell didn't wait for its own.
+def with_trap(command):
+    tidy = "trap : TERM HUP; [ $status != 147 ] && sleep 0.1 && echo > tidied.$$; exit 1"
+    return f"echo > trapped.$$; trap {shlex.quote('status=$?; ' + tidy)} TERM HUP; {command}; true"
+
+
+# Each of these runs a command as its child.
+PARENTS = {
+    "shell": lambda command: shell(f"{command}; true"),
+    "trap": lambda command: shell(with_trap(command)),
+    "ignore": lambda command: shell(f"trap '' TERM HUP; env --default-signal {command}; true"),
+    "jobs": lambda command: shell(f"set -m; {with_trap(command)}", "bash"),
+    "timeout": lambda command: f"timeout 30 {command}",
+    "session": lambda command: f"setsid -fw {command}",
+    "thread": lambda command: f"{PYTHON} -c " + shlex.quote(
+        "import subprocess, sys, threading;"
+        "threading.Thread(target=subprocess.run, args=[sys.argv[1:]]).start()") + f" {command}",
+}
+
+
+def under(parents, command):
+    for parent in reversed(parents):
+        command = PARENTS[parent](command)
+    return command
+
+
+# Each of these returns the stages, with the loader's writer in another place.
+WRITERS = {
+    "earlier stage": lambda parents: [WRITER, under(parents, LOADER)],
+    "same stage": lambda parents: [f"{WRITER} | {under(parents, LOADER)}"],
+    "older sibling": lambda parents: [under(parents, shell(f"{WRITER} | {LOADER}"))],
+    "younger sibling": lambda parents: [
+        under(parents, shell(f"mkfifo rows; {LOADER} < rows & {WRITER} > rows; true"))],
+    "parent": lambda parents: [under(parents, shell(f"exec {WRITER} > >({LOADER})", "bash"))],
+    "child": lambda parents: [under(parents, shell(f"exec {LOADER} < <({WRITER})", "bash"))],
+}
+
+
+def check(index, case):
+    number, writer, parents = case
+    folder = f"case{index}"
+    os.mkdir(folder)
+    runner = start("--events", *(f"cd {folder}; {stage}" for stage in WRITERS[writer](parents)))
+    wait_for(f"{folder}/ready")
+    time.sleep(0.2)  # Now nothing is new enough to pass for cleanup.
+    runner.send_signal(number)
+    fate = wait_for(f"{folder}/fate")
+    assert fate == "told\n", (case, fate)
+
+    report = report_of(runner, -number)
+    assert "FAILED" not in report and "was stopped" not in report, (case, report)
+    for name in os.listdir(folder):
+        if name.startswith("trapped"):
+            assert os.path.exists(f"{folder}/{name.replace('trapped', 'tidied')}"), (case, report)
+
+
+draw = random.Random(1)
+stacks = [[outer, inner] for outer in PARENTS for inner in PARENTS]
+stacks += [draw.choices(list(PARENTS), k=draw.randrange(7)) for _ in range(30)]
+cases = [
+    (draw.choice([signal.SIGTERM, signal.SIGHUP]), draw.choice(list(WRITERS)), parents)
+    for parents in stacks
+]
+with ThreadPoolExecutor(4) as pool:
+    list(pool.map(check, range(len(cases)), cases))
