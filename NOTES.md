@@ -1,11 +1,5 @@
 # Notes
 
-## Open questions
-- **Should an interruption stop every process of a stage?** It reaches a command only once its shell
-  has died. So a loader under a shell that traps SIGTERM runs on, sees its input end, and may commit
-  half of it. A process that was left behind earlier isn't signaled either, and the runner waits as
-  long as it keeps a link open. Signaling them all would also stop daemons that were meant to stay.
-
 ## Rules that must always hold
 1. A stage killed by a broken pipe is never blamed when its reader finished successfully.
 2. A failure is only put down to another stage if a closed pipe or an end of input was seen on every
@@ -20,6 +14,10 @@
    would in a shell.
 7. A stage is never named as a cause ahead of the blamed stage whose failure took its reader away,
    whichever of them ended first.
+8. When I stop a run, no command under a stage sees its input end before it has been told to stop,
+   within the limits that README.md gives.
+9. The runner never signals a process that no stage started.
+10. Stopping a run doesn't cut a stage's cleanup short.
 
 ## Other rules
 - Each stage is run by `/bin/sh -c`. A `|` inside one is that stage's own business, and isn't watched.
@@ -50,6 +48,8 @@
 - An interrupted stage that shows no broken pipe is listed as interrupted.
 - The stages are sent SIGHUP for a SIGHUP, and SIGTERM for the others. On a terminal, SIGINT and SIGQUIT
   are taken to be from the keyboard, and aren't sent again.
+- The processes under the stages are paused by SIGSTOP while the signal is sent, and then get SIGCONT.
+  So `--events` doesn't list a SIGSTOP that comes after an interruption.
 - If one of those four signals kills a stage's shell, the runner waits up to five more seconds for that
   stage's standard error to close, so that a command that got the signal too can finish cleaning up.
 - Children that the runner began with, as in `2> >(logger)`, are never signaled or waited for.

@@ -39,6 +39,25 @@ The exit code is the likely culprit's, as a shell would give it. It's 0 if the o
 reader that left early, as in `whichstage yes 'head -n 1'`. It's 2 for a wrong command line, and 125
 if a stage's shell couldn't be started.
 
+## Stopping a run
+
+SIGTERM, SIGHUP, SIGINT or SIGQUIT stops a run. The runner passes that on to each stage's shell and
+every process under it, at any depth and in any process group, even if the shells above it trap or
+ignore the signal. Each gets it before its input can end, so a loader won't take half of its rows for
+all of them. The runner then waits, reports, and ends by the signal. The keyboard's Ctrl-C and Ctrl-\\
+aren't passed on, since the terminal sends them to the runner's whole process group.
+
+A command that a trap starts in order to clean up isn't signaled while its shell waits for it. There
+are two limits:
+- **A recent command may pass for cleanup.** If it began within 100 ms before the signal, or later,
+  and its parent traps or ignores the signal, it and its children are left alone for as long as that
+  parent lives. So it may see its input end.
+- **A process whose parent had already ended is taken for a daemon.** It and its children are left
+  alone.
+
+If the system won't let the runner see or signal a process, as under `sudo`, that one isn't told. The
+runner still signals the others, waits and reports.
+
 ## How it decides
 
 The runner holds a pipe on each side of every link, so a stage can't learn that its neighbor has

@@ -2,8 +2,11 @@
 import exec { ChildId, Exec }
 import sockets
 import tasks
-import unix { SignalKind, Terminal }
+import unix { Process, SignalKind, Terminal }
 import ./journal { Journal }
+import ./processes { Id }
+import ./sweep { Request }
+import ./timeline { signal_lag }
 
 // Linux gives no notice of a new orphan, so they have to be looked for.
 const orphan_poll = 20ms
@@ -23,25 +26,34 @@ pub fn listen() {
 pub fn forward_to(stages: [ChildId]) {
   _ = journal.changed.wait_until(forever, () => Journal.interruption() is not none)
   received = Journal.interruption() else return
-  if came_from_keyboard(received) { return }
+  if came_from_keyboard(received) { return Journal.enter(:stopping) }
 
   // A shell that gets SIGINT assumes that its command did too, and goes on waiting for it.
   signal: SignalKind = if received is :hup { :hup } else { :term }
 
-  // A shell that's signaled dies and leaves its command running, so that is adopted and signaled in
-  // turn. If the system can't do that, the stages themselves are still stopped.
+  // The links may all close before the last orphan has finished cleaning up.
+  tasks.uncanceled(forever, () => stop_stages(stages, signal))
+}
+
+fn stop_stages(stages: [ChildId], signal: SignalKind) {
+  request = Request { signal, recent_since: processes.ticks_ago(signal_lag) }
+
+  // A shell may die and leave its command running, so that is adopted and waited for.
   _ = Exec.adopt_orphans()
 
   // The runner may have begun with children of its own, such as the logger in `2> >(logger)`.
   bystanders = other_children()
+  told = request.send(stages.filter_map(stage => child_id(Exec.pid(stage))))
+
+  // If the system won't let processes be looked up, the stages themselves are still stopped.
   for stage in reverse stages {
+    if told.any(id => id.pid == Exec.pid(stage)) { continue }
     _ = Exec.signal(stage, signal, false)
     _ = Exec.signal(stage, :cont, false)  // A stopped stage can't act on the signal.
   }
 
-  // The links may all close before the last orphan has finished cleaning up.
-  spared = bystanders else return
-  tasks.uncanceled(forever, () => signal_orphans(stages, spared, signal))
+  Journal.enter(:stopping)
+  if bystanders is some(spared) { signal_orphans(stages, spared, request, told) }
 }
 
 // A terminal has sent these to the stages too, and many programs take a second as "skip cleanup".
@@ -54,19 +66,25 @@ fn other_children() -> List<Int>? {
   if Exec.adopted() is :ok(pids) { pids } else { none }
 }
 
-fn signal_orphans(stages: [ChildId], spared: [Int], signal: SignalKind) {
-  var signaled = Set<Int>()
+// The parent is checked, since /proc may have been mounted for another PID namespace.
+fn child_id(pid: Int) -> Id? {
+  process = try processes.look_up(pid)
+  if process.parent == Process.pid() { process.id } else { none }
+}
+
+// Waits for the orphans, and signals those that weren't `told` while their parents lived.
+fn signal_orphans(stages: [ChildId], spared: [Int], request: Request, told: [Id]) {
+  var signaled = Set.of(told)
   while tasks.sleep(orphan_poll) is :woke {
     // This is asked first, so that the list has the orphans of every stage that counts as ended.
     have_ended = stages.all(stage => Exec.has_ended(stage))
     children = other_children() else return
     orphans = children.filter(pid => not spared.has(pid))
     if have_ended and orphans.is_empty() { return }
-    for pid in orphans {
-      if signaled.add(pid) {
-        _ = Exec.signal_adopted(pid, signal)
-        _ = Exec.signal_adopted(pid, :cont)
-      }
-    }
+
+    untold = orphans.filter_map(child_id).filter(id => not signaled.has(id))
+    if untold.is_empty() { continue }
+    signaled.extend(request.send(untold))
+    signaled.extend(untold)  // One that was refused isn't tried again.
   }
 }

@@ -26,7 +26,8 @@ pub type Recorder {
   early_messages: Map<Int, List<u8>> = Map(),  // by stage
 }
 
-pub type Phase = preparing | running | over
+// A run is `stopping` once an interruption has been passed on to its stages.
+pub type Phase = preparing | running | stopping | over
 
 pub fn Recorder.new() -> Recorder { Recorder { began: Clock.monotonic() } }
 

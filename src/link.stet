@@ -129,7 +129,10 @@ fn Link.pass_on_end(self) {
   record(@writer, :closed_output)
 
   // Let a forwarded signal reach the reader first, or it could commit half of its input.
-  if Journal.interruption() is not none { _ = tasks.sleep(250ms) }
+  if Journal.interruption() is not none {
+    journal.await_phase(:stopping)
+    _ = tasks.sleep(250ms)  // A recent command is only signaled once its parent has ended.
+  }
 
   is_reader_there = Net.peek(@sink) is :quiet
   record(@writer + 1, if is_reader_there { :given_end_of_input } else { :closed_input })

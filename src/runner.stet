@@ -130,6 +130,7 @@ fn Stage.await_exit(self) {
     match Exec.wait(@child) {
       :exited(code) => return @record_end(:exited(u8(code)))
       :killed(signal) => return @record_end(:killed(signal))
+      :stopped(19) if Journal.interruption() is not none => {}  // The runner paused it.
       :stopped(signal) => record(@index, :stopped(signal))
       :closed | :timed_out | :canceled | :malformed =>
         panic("nothing else waits for a stage, or cancels this wait")

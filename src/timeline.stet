@@ -23,7 +23,7 @@ pub type StageEvent =
 pub type Written = nothing | all_delivered | some_undelivered
 
 // A signal to the whole process group can end a stage just before the runner notices its own copy.
-const signal_lag = 100ms
+pub const signal_lag = 100ms
 
 // Returns the signal that asked the runner to stop, if one did.
 pub fn interruption(entries: [Entry]) -> SignalKind? {

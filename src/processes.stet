@@ -1,0 +1,104 @@
+// Looks up and signals the machine's processes, through /proc.
+import io
+import unix { Process, ProcessControl, SignalKind }
+
+pub type Pid = Int where it > 1
+
+// A process ID may be reused, but not with the same start time. That's in ticks since boot.
+pub data Id { pid: Pid, started: Int }
+
+pub type State = running | waiting | stopped | ended
+
+// `withstood` has a bit for each of the first 31 signals that it catches, ignores or blocks.
+pub data Entry { id: Id, parent: Int, group: Int, state: State, withstood: u64 }
+
+const tick = 10ms
+
+pub port Processes {
+  pids() within forever -> ok(List<Int>) | hidden
+  read(pid: Int) within forever -> ok(Entry) | gone_or_hidden
+
+  // Returns false if the process is gone, or the system refuses.
+  signal(id: Id, kind: SignalKind) -> Bool
+}
+
+pub data Linux {}
+
+pub Linux is Processes {
+  fn pids(self) -> Processes.pids {
+    names = io.list_names("/proc") catch _ { return :hidden }
+    :ok(names.filter_map(name => name.to_int()))
+  }
+
+  fn read(self, pid: Int) -> Processes.read {
+    stat = io.read("/proc/{pid}/stat") catch _ { return :gone_or_hidden }
+    :ok(parse_stat(stat) else return :gone_or_hidden)
+  }
+
+  fn signal(self, id: Id, kind: SignalKind) -> Bool {
+    ProcessControl.signal_exact(id.pid, id.started, kind) is :done
+  }
+}
+
+default Processes = Linux {}
+
+// Leaves out any process that the system hides.
+pub fn list() -> List<Entry> {
+  :ok(pids) = Processes.pids() else return []
+  pids.filter_map(look_up)
+}
+
+pub fn look_up(pid: Int) -> Entry? {
+  if Processes.read(pid) is :ok(entry) { entry } else { none }
+}
+
+// Returns the start time of a process that began that long ago.
+pub fn ticks_ago(age: Duration) -> Int {
+  (Process.read_clock(:since_boot) / 1000 - age.micros()) / tick.micros()
+}
+
+// Whether it could live on after that signal.
+pub fn Entry.withstands(self, kind: SignalKind) -> Bool {
+  ((@withstood >> (kind.number - 1)) & 1) == 1
+}
+
+// proc_pid_stat(5) numbers the fields from 1. The second is a name, which may have any bytes.
+fn parse_stat(stat: [u8]) -> Entry? {
+  pid = try Pid.of(try stat.cut(' ').0.to_int())
+  fields = (try stat.cut_last(')').1).words().list()
+  state: State = match try (try fields.first()).first() {
+    'R' => :running
+    'T' | 't' => :stopped
+    'Z' | 'X' => :ended
+    else => :waiting
+  }
+
+  (blocked, ignored, caught) = (try field(fields, 32), try field(fields, 33), try field(fields, 34))
+  Entry {
+    id: Id { pid, started: try field(fields, 22) },
+    parent: try field(fields, 4),
+    group: try field(fields, 5),
+    state,
+    withstood: try u64.of(blocked | ignored | caught),
+  }
+}
+
+fn field(after_name: [[u8]], number: Int) -> Int? { (try after_name.get(number - 3)).to_int() }
+
+test "a process's name can't pass for its other fields" {
+  name = each("sh", "", "a) R 1 (b", "two\nlines")
+  stat = "70 ({name}) S 60 70 50 0 -1 4194304 91 0 0 0 0 0 0 0 20 0 1 0 12345 2654208 224"
+    + " 18446744073709551615 1 1 1 0 0 0 2 1 16384 1 0 0 17 3 0 0 0 0 0 1 1 1 1 1 1 1 0\n"
+  entry = parse_stat(stat) else panic("it's whole")
+  expect entry == Entry {
+    id: Id { pid: 70, started: 12345 },
+    parent: 60,
+    group: 70,
+    state: :waiting,
+    withstood: 16387,
+  }
+
+  expect entry.withstands(each(:hup, :int, :term)) and not entry.withstands(:quit)
+}
+
+expect parse_stat("") is none

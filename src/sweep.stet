@@ -1,0 +1,94 @@
+// Sends a signal to whole trees of processes, as if to all of them at one instant.
+//
+// Signaled one by one, a writer could die before its reader had been told, and a shell could start
+// a command that was missed. So they're all paused first, then signaled, and only then resumed.
+import tasks
+import unix { SignalKind }
+import ./processes { Entry, Id, Processes, State }
+
+// A process that's stuck in the kernel, or always busy, mustn't keep the others paused. This can be
+// spent twice, and after 200 ms a second SIGINT could end the runner before it had resumed them.
+const patience = 80ms
+
+// A command that began at `recent_since` or later may be a trap's cleanup, since a signal to the
+// whole group can reach a shell before the runner has noticed its own copy.
+pub data Request { signal: SignalKind, recent_since: Int }
+
+// `is_paused` is false if the system refused.
+data Target { process: Entry, is_paused: Bool }
+
+// Signals the `roots`, and all that runs under them apart from what may be cleanup. Returns those
+// that have had the signal.
+pub fn Request.send(self, roots: [Id]) -> List<Id> {
+  targets = @pause(roots)
+  var told = List<Id>()
+  for target in targets {
+    if Processes.signal(target.process.id, @signal) { told.push(target.process.id) }
+  }
+
+  resume(targets)
+  told
+}
+
+// Returns the targets with parents before their children.
+fn Request.pause(self, roots: [Id]) -> List<Target> {
+  deadline = Clock.monotonic() + patience
+  var targets = List<Target>()
+  loop {
+    listed = processes.list()
+    var next = @next_generation(listed, roots, targets)
+
+    // All were paused before this listing, so none can have a child that isn't in it.
+    if next.is_empty() { return targets }
+
+    while not next.is_empty() {
+      generation = next.map(process => {
+        Target { process, is_paused: Processes.signal(process.id, :stop) }
+      })
+
+      // A parent that saw its child stop might give up on it, as a shell with job control does.
+      await_state(generation, deadline, state => state is :stopped | :ended)
+      targets.append(generation)
+      next = @next_generation(listed, roots, targets)
+    }
+  }
+}
+
+// Returns the processes that are to be signaled, but aren't yet among the `targets`.
+fn Request.next_generation(self, listed: [Entry], roots: [Id], targets: [Target]) -> List<Entry> {
+  by_pid = Map.of(targets, target => (Int(target.process.id.pid), target))
+  listed.filter(process => {
+    if by_pid.has(process.id.pid) { return false }
+    if roots.has(process.id) { return true }
+    by_pid.get(process.parent) is some(parent) and not @may_be_cleanup(process, parent)
+  })
+}
+
+// A parent that's about to die of the signal has run no trap, and won't wait for its command.
+fn Request.may_be_cleanup(self, process: Entry, parent: Target) -> Bool {
+  process.id.started >= @recent_since
+    and (parent.process.withstands(@signal) or not parent.is_paused)
+}
+
+// This also wakes those that were already stopped, which couldn't act on the signal.
+fn resume(targets: [Target]) {
+  // A leader such as `timeout` passes the signal on to its group. It gets to do that first, or it
+  // would hit the cleanup that the group had begun.
+  leaders = targets.filter(target => target.process.group == target.process.id.pid)
+  for leader in reverse leaders { _ = Processes.signal(leader.process.id, :cont) }
+  await_state(leaders, Clock.monotonic() + patience, state => state is not :running)
+
+  // Children go first, so that their parents never see them stopped.
+  for target in reverse targets { _ = Processes.signal(target.process.id, :cont) }
+}
+
+fn await_state(targets: [Target], deadline: MonotonicTime, is_wanted: fn(State) -> Bool) {
+  for target in targets {
+    while target.is_paused
+        and Clock.monotonic() < deadline
+        and processes.look_up(target.process.id.pid) is some(now)
+        and not is_wanted(now.state) {
+      _ = tasks.sleep(100us)
+    }
+  }
+}

@@ -1,0 +1,118 @@
+// Real pipelines are stopped by the scripts in test/. These cover what a script can't arrange: a
+// system that refuses, and processes that start or get stuck at the worst moment.
+import sim
+import unix { SignalKind }
+import ./processes { Entry, Id, Processes }
+
+const request = Request { signal: :term, recent_since: 100 }
+
+// `parent` picks an earlier process. One that `starts_late` appears just as its parent is paused.
+data Sketch {
+  parent: u8,
+  is_recent: Bool = false,
+  traps: Bool = false,
+  leads_group: Bool = false,
+  is_refused: Bool = false,
+  is_stuck: Bool = false,
+  starts_late: Bool = false,
+}
+
+type Sketches = List<Sketch> where it.size <= 12
+
+// The first process is a stage's shell, and the second has nothing to do with it.
+const tops: List<Sketch> = [Sketch { parent: 0 }, Sketch { parent: 0 }]
+
+shared type FakeProcesses { sketches: List<Sketch> = [], sent: List<(Int, SignalKind)> = [] }
+
+fn parent_of(sketches: [Sketch], index: Int) -> Int? {
+  if index < tops.size { none } else { Int(sketches[index].parent) % index }
+}
+
+fn id_of(sketches: [Sketch], index: Int) -> Id {
+  Id { pid: index + 10, started: if sketches[index].is_recent { 100 } else { 99 } }
+}
+
+fn FakeProcesses.exists(self, index: Int) -> Bool {
+  parent = parent_of(@sketches, index) else return true
+  is_held_back = @sketches[index].starts_late and not @sketches[parent].is_refused
+  @exists(parent) and (not is_held_back or @sent.has((parent, :stop)))
+}
+
+FakeProcesses is Processes {
+  fn pids(self) -> Processes.pids {
+    :ok(range_of(@sketches).filter(index => @exists(index)).map(index => index + 10))
+  }
+
+  fn read(self, pid: Int) -> Processes.read {
+    index = pid - 10
+    sketch = @sketches[index]
+    is_paused = @sent.has((index, :stop)) and not @sent.has((index, :cont))
+    :ok(Entry {
+      id: id_of(@sketches, index),
+      parent: (parent_of(@sketches, index) else -9) + 10,
+      group: if sketch.leads_group { pid } else { 5 },
+      state: if sketch.is_stuck { :running } else if is_paused { :stopped } else { :waiting },
+      withstood: if sketch.traps { 1 << 14 } else { 0 },
+    })
+  }
+
+  fn signal(edit self, id: Id, kind: SignalKind) -> Bool {
+    index = id.pid - 10
+    if @sketches[index].is_refused { return false }
+    @sent.push((index, kind))
+    true
+  }
+}
+
+with Processes = FakeProcesses {}
+
+fn range_of(sketches: [Sketch]) -> List<Int> { List.filled_by(sketches.size, index => index) }
+
+// Whether the process is under the stage, with nothing that may be cleanup at or above it.
+fn is_in_reach(sketches: [Sketch], index: Int) -> Bool {
+  parent = parent_of(sketches, index) else return index == 0
+  parent_lives = sketches[parent].traps or sketches[parent].is_refused
+  is_in_reach(sketches, parent) and not (sketches[index].is_recent and parent_lives)
+}
+
+fn check(below: [Sketch]) {
+  sim.set_max_delay(0ms)  // Only the sweep's own waits are timed.
+  sketches = tops + below
+  Processes.sketches = sketches
+  began = Clock.monotonic()
+  told = request.send([id_of(sketches, 0)])
+  expect Clock.monotonic() - began < 200ms  // A second SIGINT could end the runner after that.
+
+  sent = Processes.sent
+  for index, sketch in sketches {
+    is_due = is_in_reach(sketches, index) and not sketch.is_refused
+    expect told.has(id_of(sketches, index)) == is_due
+    kinds = sent.filter(call => call.0 == index).map(call => call.1)
+    expect kinds.first_items(3) == if is_due { [:stop, :term, :cont] } else { [] }
+  }
+
+  // Nothing is told until all are paused, and nothing resumes until all are told.
+  var steps = sent.map(call => call.1)
+  steps.dedup()
+  expect steps == [:stop, :term, :cont]
+}
+
+test "all that's under a stage is told at once, but for cleanup and refusals" (below: Sketches) {
+  check(below)
+}
+
+test "a refusal doesn't hide the processes below it" {
+  check([Sketch { parent: 0, is_refused: true }, Sketch { parent: 2 }])
+  expect Processes.sent.has((3, :term))
+}
+
+test "processes that never stop or rest hold nothing up for long" {
+  check(List.filled_by(10, index => {
+    Sketch { parent: u8(if index == 0 { 0 } else { index + 1 }), is_stuck: true, leads_group: true }
+  }))
+}
+
+test "a process that has been given a root's ID is left alone" {
+  Processes.sketches = tops
+  expect request.send([Id { pid: 10, started: 1 }]).is_empty() and Processes.sent.is_empty()
+}
