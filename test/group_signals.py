@@ -3,7 +3,9 @@
 import os
 import shlex
 import signal
+import sys
 import time
+from pathlib import Path
 
 from signal_helpers import report_of, start, wait_for
 
@@ -27,3 +29,73 @@ def signal_group(number, stages, done):
 TIDY = "sh -c 'echo > tidying; sleep 0.2' && echo tidied >&2"
 stage = f"trap {shlex.quote(f'trap : TERM; {TIDY}; exit 1')} TERM; {READY}"
 assert "| tidied" in signal_group(signal.SIGTERM, [stage], "tidying")
+
+# However a command cleans up, and whatever it runs under, it gets to finish.
+with open("tidy.py", "w") as file:
+    file.write("""
+import signal, sys, time
+for number in signal.SIGTERM, signal.SIGHUP:
+    signal.signal(number, lambda *_: sys.exit(1))
+try:
+    print(file=open("ready", "w"), flush=True)
+    time.sleep(30)
+finally:
+    print(file=open("tidying", "w"), flush=True)
+    time.sleep(0.2)
+    print("tidied", file=sys.stderr)
+""")
+
+CLEANERS = [f"exec {shlex.quote(sys.executable)} -IS tidy.py"] + [
+    f"trap {shlex.quote(cleanup)} TERM HUP; {READY}"
+    for cleanup in [
+        f"trap - TERM HUP; {TIDY}; exit 1",
+        f"trap exit TERM HUP; {TIDY}; exit 1",
+        f"trap - TERM HUP; timeout 20 {TIDY}; exit 1",
+        f"exec sh -c {shlex.quote(TIDY)}",
+    ]
+]
+
+for cleaner in CLEANERS:
+    child = f"sh -c {shlex.quote(cleaner)}; true"
+    for number, stage in [
+        (signal.SIGTERM, cleaner), (signal.SIGTERM, child), (signal.SIGHUP, f"trap : HUP; {child}")
+    ]:
+        report = signal_group(number, [stage], "tidying")
+        assert "| tidied" in report, (stage, report)
+
+
+# Other signals don't pass for that one, so a command under a trap is still told to stop.
+def children(pid):
+    lists = Path(f"/proc/{pid}/task").glob("*/children")
+    return [int(word) for listed in lists for word in listed.read_text().split()]
+
+
+def signal_children(runner, shell):
+    for pid in children(runner.pid):
+        os.kill(pid, signal.SIGTERM)
+    runner.terminate()
+
+
+def signal_all_but_the_stage(runner, shell):
+    for pid in children(runner.pid):
+        if pid != shell:
+            for target in pid, *children(pid):
+                os.kill(target, signal.SIGTERM)
+    time.sleep(1)
+    runner.terminate()
+
+
+def interrupt_group(runner, shell):
+    os.killpg(runner.pid, signal.SIGINT)
+
+
+for stop, number in [
+    (signal_children, signal.SIGTERM),
+    (signal_all_but_the_stage, signal.SIGTERM),
+    (interrupt_group, signal.SIGINT),
+]:
+    runner = start("trap '' INT; trap : TERM; sh -c 'echo $PPID > shell; exec sleep 30'; true")
+    shell = int(wait_for("shell"))
+    time.sleep(0.2)
+    stop(runner, shell)
+    report_of(runner, -number)
