@@ -50,6 +50,8 @@
   are taken to be from the keyboard, and aren't sent again.
 - The processes under the stages are paused by SIGSTOP while the signal is sent, and then get SIGCONT.
   So `--events` doesn't list a SIGSTOP that comes after an interruption.
+- A process that had the signal with the runner's whole group, as from `timeout`, isn't sent it again,
+  unless it's recent. To find that out, the runner keeps two idle shells in its group during a run.
 - If one of those four signals kills a stage's shell, the runner waits up to five more seconds for that
   stage's standard error to close, so that a command that got the signal too can finish cleaning up.
 - Children that the runner began with, as in `2> >(logger)`, are never signaled or waited for.

@@ -4,4 +4,4 @@ stet 55 sha384:26ddffcae810c9e652173bd82c143449b901fbec22662ef3d37be99e9c436ea6b
 limits src/main.stet
   may run /bin/sh -c *
   may read /proc
-  only src/runner may use exec.any_program
+  only src/runner, src/witness may use exec.any_program

@@ -7,9 +7,13 @@ import ./journal { Journal }
 import ./processes { Id }
 import ./sweep { Request }
 import ./timeline { signal_lag }
+import ./witness { Witness }
 
 // Linux gives no notice of a new orphan, so they have to be looked for.
 const orphan_poll = 20ms
+
+// `timeout` signals the runner first and then the group, which would hit any cleanup begun between.
+const group_lag = 20ms
 
 // Records the first request to stop, if one comes before the run is over. Only main's task may
 // call this. A later request has its usual effect.
@@ -24,20 +28,32 @@ pub fn listen() {
 
 // Waits for a request to stop, and passes it on to the stages and the commands that they run.
 pub fn forward_to(stages: [ChildId]) {
-  _ = journal.changed.wait_until(forever, () => Journal.interruption() is not none)
+  witness = Witness.start()
+  tasks.cancel_when(
+    () => {
+      _ = journal.changed.wait_until(forever, () => Journal.interruption() is not none)
+    },
+    () => {
+      witness.forget_early_death()
+      _ = tasks.sleep(forever)  // Returning would cancel the wait.
+    },
+  )
+
+  recent_since = processes.ticks_ago(signal_lag)
+  _ = tasks.sleep(group_lag)
+  sent_to_group = witness.dismiss()
   received = Journal.interruption() else return
   if came_from_keyboard(received) { return Journal.enter(:stopping) }
 
   // A shell that gets SIGINT assumes that its command did too, and goes on waiting for it.
   signal: SignalKind = if received is :hup { :hup } else { :term }
+  told_group = if sent_to_group == signal { Process.identity().process_group } else { none }
 
   // The links may all close before the last orphan has finished cleaning up.
-  tasks.uncanceled(forever, () => stop_stages(stages, signal))
+  tasks.uncanceled(forever, () => stop_stages(stages, Request { signal, recent_since, told_group }))
 }
 
-fn stop_stages(stages: [ChildId], signal: SignalKind) {
-  request = Request { signal, recent_since: processes.ticks_ago(signal_lag) }
-
+fn stop_stages(stages: [ChildId], request: Request) {
   // A shell may die and leave its command running, so that is adopted and waited for.
   _ = Exec.adopt_orphans()
 
@@ -48,7 +64,7 @@ fn stop_stages(stages: [ChildId], signal: SignalKind) {
   // If the system won't let processes be looked up, the stages themselves are still stopped.
   for stage in reverse stages {
     if told.any(id => id.pid == Exec.pid(stage)) { continue }
-    _ = Exec.signal(stage, signal, false)
+    _ = Exec.signal(stage, request.signal, false)
     _ = Exec.signal(stage, :cont, false)  // A stopped stage can't act on the signal.
   }
 

@@ -11,8 +11,9 @@ import ./processes { Entry, Id, Processes, State }
 const patience = 80ms
 
 // A command that began at `recent_since` or later may be a trap's cleanup, since a signal to the
-// whole group can reach a shell before the runner has noticed its own copy.
-pub data Request { signal: SignalKind, recent_since: Int }
+// whole group can reach a shell before the runner has noticed its own copy. If the signal is known
+// to have gone to a process group, that's the `told_group`.
+pub data Request { signal: SignalKind, recent_since: Int, told_group: Int? }
 
 // `is_paused` is false if the system refused.
 data Target { process: Entry, is_paused: Bool }
@@ -23,7 +24,9 @@ pub fn Request.send(self, roots: [Id]) -> List<Id> {
   targets = @pause(roots)
   var told = List<Id>()
   for target in targets {
-    if Processes.signal(target.process.id, @signal) { told.push(target.process.id) }
+    // Many programs take a second signal as "skip cleanup".
+    id = target.process.id
+    if @has_reached(target.process) or Processes.signal(id, @signal) { told.push(id) }
   }
 
   resume(targets)
@@ -66,9 +69,17 @@ fn Request.next_generation(self, listed: [Entry], roots: [Id], targets: [Target]
 
 // A parent that's about to die of the signal has run no trap, and won't wait for its command.
 fn Request.may_be_cleanup(self, process: Entry, parent: Target) -> Bool {
-  process.id.started >= @recent_since
-    and (parent.process.withstands(@signal) or not parent.is_paused)
+  parent_lives =
+    parent.process.withstands(@signal) or @has_reached(parent.process) or not parent.is_paused
+  @is_recent(process.id) and parent_lives
 }
+
+// A recent process may have begun after its group was signaled.
+fn Request.has_reached(self, process: Entry) -> Bool {
+  process.group == @told_group and not @is_recent(process.id)
+}
+
+fn Request.is_recent(self, id: Id) -> Bool { id.started >= @recent_since }
 
 // This also wakes those that were already stopped, which couldn't act on the signal.
 fn resume(targets: [Target]) {

@@ -4,7 +4,10 @@ import sim
 import unix { SignalKind }
 import ./processes { Entry, Id, Processes }
 
-const request = Request { signal: :term, recent_since: 100 }
+// Every process is in group 5, unless it leads its own.
+fn request(is_group_told: Bool) -> Request {
+  Request { signal: :term, recent_since: 100, told_group: if is_group_told { 5 } else { none } }
+}
 
 // `parent` picks an earlier process. One that `starts_late` appears just as its parent is paused.
 data Sketch {
@@ -68,37 +71,49 @@ with Processes = FakeProcesses {}
 
 fn range_of(sketches: [Sketch]) -> List<Int> { List.filled_by(sketches.size, index => index) }
 
-// Whether the process is under the stage, with nothing that may be cleanup at or above it.
-fn is_in_reach(sketches: [Sketch], index: Int) -> Bool {
-  parent = parent_of(sketches, index) else return index == 0
-  parent_lives = sketches[parent].traps or sketches[parent].is_refused
-  is_in_reach(sketches, parent) and not (sketches[index].is_recent and parent_lives)
+fn was_told(sketch: Sketch, is_group_told: Bool) -> Bool {
+  is_group_told and not sketch.leads_group and not sketch.is_recent
 }
 
-fn check(below: [Sketch]) {
+// Whether the process is under the stage, with nothing that may be cleanup at or above it.
+fn is_in_reach(sketches: [Sketch], index: Int, is_group_told: Bool) -> Bool {
+  above = parent_of(sketches, index) else return index == 0
+  parent = sketches[above]
+  parent_lives = parent.traps or parent.is_refused or was_told(parent, is_group_told)
+  is_in_reach(sketches, above, is_group_told) and not (sketches[index].is_recent and parent_lives)
+}
+
+fn check(below: [Sketch], is_group_told: Bool = false) {
   sim.set_max_delay(0ms)  // Only the sweep's own waits are timed.
   sketches = tops + below
   Processes.sketches = sketches
   began = Clock.monotonic()
-  told = request.send([id_of(sketches, 0)])
+  told = request(is_group_told).send([id_of(sketches, 0)])
   expect Clock.monotonic() - began < 200ms  // A second SIGINT could end the runner after that.
 
   sent = Processes.sent
   for index, sketch in sketches {
-    is_due = is_in_reach(sketches, index) and not sketch.is_refused
-    expect told.has(id_of(sketches, index)) == is_due
-    kinds = sent.filter(call => call.0 == index).map(call => call.1)
-    expect kinds.first_items(3) == if is_due { [:stop, :term, :cont] } else { [] }
+    is_due = is_in_reach(sketches, index, is_group_told)
+    had_it = was_told(sketch, is_group_told)
+    expect told.has(id_of(sketches, index)) == (is_due and (had_it or not sketch.is_refused))
+
+    var kinds = sent.filter(call => call.0 == index).map(call => call.1)
+    kinds.dedup()
+    if not is_due or sketch.is_refused {
+      expect kinds.is_empty()
+    } else {
+      expect kinds == if had_it { [:stop, :cont] } else { [:stop, :term, :cont] }
+    }
+
+    expect sent.count(call => call == (index, :term)) <= 1
   }
 
   // Nothing is told until all are paused, and nothing resumes until all are told.
-  var steps = sent.map(call => call.1)
-  steps.dedup()
-  expect steps == [:stop, :term, :cont]
+  expect sent.map(call => [SignalKind.stop, :term, :cont].find(call.1) else -1).is_sorted()
 }
 
-test "all that's under a stage is told at once, but for cleanup and refusals" (below: Sketches) {
-  check(below)
+test "all under a stage are told at once, and just once" (below: Sketches, is_group_told: Bool) {
+  check(below, is_group_told)
 }
 
 test "a refusal doesn't hide the processes below it" {
@@ -114,5 +129,6 @@ test "processes that never stop or rest hold nothing up for long" {
 
 test "a process that has been given a root's ID is left alone" {
   Processes.sketches = tops
-  expect request.send([Id { pid: 10, started: 1 }]).is_empty() and Processes.sent.is_empty()
+  expect request(false).send([Id { pid: 10, started: 1 }]).is_empty()
+  expect Processes.sent.is_empty()
 }

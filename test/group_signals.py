@@ -51,12 +51,12 @@ CLEANERS = [f"exec {shlex.quote(sys.executable)} -IS tidy.py"] + [
         f"trap - TERM HUP; {TIDY}; exit 1",
         f"trap exit TERM HUP; {TIDY}; exit 1",
         f"trap - TERM HUP; timeout 20 {TIDY}; exit 1",
-        f"exec sh -c {shlex.quote(TIDY)}",
+        f"exec sh -c {shlex.quote(f'{TIDY}; exit 1')}",
     ]
 ]
 
 for cleaner in CLEANERS:
-    child = f"sh -c {shlex.quote(cleaner)}; true"
+    child = f"sh -c {shlex.quote(cleaner)}; exit 1"
     for number, stage in [
         (signal.SIGTERM, cleaner), (signal.SIGTERM, child), (signal.SIGHUP, f"trap : HUP; {child}")
     ]:
