@@ -29,7 +29,7 @@ pub fn Request.send(self, roots: [Id]) -> List<Id> {
     if @has_reached(target.process) or Processes.signal(id, @signal) { told.push(id) }
   }
 
-  resume(targets)
+  @resume(targets)
   told
 }
 
@@ -50,7 +50,10 @@ fn Request.pause(self, roots: [Id]) -> List<Target> {
       })
 
       // A parent that saw its child stop might give up on it, as a shell with job control does.
-      await_state(generation, deadline, state => state is :stopped | :ended)
+      for target in generation {
+        target.await_state(deadline, state => state is :stopped | :ended)
+      }
+
       targets.append(generation)
       next = @next_generation(listed, roots, targets)
     }
@@ -82,24 +85,32 @@ fn Request.has_reached(self, process: Entry) -> Bool {
 fn Request.is_recent(self, id: Id) -> Bool { id.started >= @recent_since }
 
 // This also wakes those that were already stopped, which couldn't act on the signal.
-fn resume(targets: [Target]) {
-  // A leader such as `timeout` passes the signal on to its group. It gets to do that first, or it
-  // would hit the cleanup that the group had begun.
-  leaders = targets.filter(target => target.process.group == target.process.id.pid)
-  for leader in reverse leaders { _ = Processes.signal(leader.process.id, :cont) }
-  await_state(leaders, Clock.monotonic() + patience, state => state is not :running)
+fn Request.resume(self, targets: [Target]) {
+  deadline = Clock.monotonic() + patience
+  parents = Set.of(targets.map(target => target.process.parent))
 
-  // Children go first, so that their parents never see them stopped.
-  for target in reverse targets { _ = Processes.signal(target.process.id, :cont) }
+  // Inner groups go first, so that a shell with job control never sees its job stopped. Linux would
+  // also send SIGHUP to a group that was orphaned with a member still stopped.
+  for members in reverse targets.group_by(target => target.process.group).values() {
+    // A parent such as `timeout` passes the signal on. If it does so while its children are paused,
+    // they get the two as one, and have no cleanup yet for it to hit.
+    for member in members {
+      if parents.has(member.process.id.pid) and member.process.withstands(@signal) {
+        _ = Processes.signal(member.process.id, :cont)
+        member.await_state(deadline, state => state is not :running)
+      }
+    }
+
+    // Those parents get this again, since one such as `su` stops when it sees that its child has.
+    for member in reverse members { _ = Processes.signal(member.process.id, :cont) }
+  }
 }
 
-fn await_state(targets: [Target], deadline: MonotonicTime, is_wanted: fn(State) -> Bool) {
-  for target in targets {
-    while target.is_paused
-        and Clock.monotonic() < deadline
-        and processes.look_up(target.process.id.pid) is some(now)
-        and not is_wanted(now.state) {
-      _ = tasks.sleep(100us)
-    }
+fn Target.await_state(self, deadline: MonotonicTime, is_wanted: fn(State) -> Bool) {
+  while @is_paused
+      and Clock.monotonic() < deadline
+      and processes.look_up(@process.id.pid) is some(now)
+      and not is_wanted(now.state) {
+    _ = tasks.sleep(100us)
   }
 }

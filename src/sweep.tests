@@ -123,7 +123,8 @@ test "a refusal doesn't hide the processes below it" {
 
 test "processes that never stop or rest hold nothing up for long" {
   check(List.filled_by(10, index => {
-    Sketch { parent: u8(if index == 0 { 0 } else { index + 1 }), is_stuck: true, leads_group: true }
+    parent = u8(if index == 0 { 0 } else { index + 1 })
+    Sketch { parent, traps: true, leads_group: true, is_stuck: true }
   }))
 }
 

@@ -15,13 +15,16 @@ PYTHON = f"{shlex.quote(sys.executable)} -IS"
 # This keeps the signal pending, so that it can tell exactly which came first.
 with open("loader.py", "w") as file:
     file.write("""
-import select, signal
+import select, signal, time
 stops = {signal.SIGTERM, signal.SIGHUP}
 signal.pthread_sigmask(signal.SIG_BLOCK, stops)
 print(file=open("ready", "w"), flush=True)
 while not stops & signal.sigpending() and not select.select([0], [], [], 0.05)[0]:
     pass
-print("told" if stops & signal.sigpending() else "committed", file=open("fate", "w"), flush=True)
+fate = [] if stops & signal.sigpending() else ["committed"]
+time.sleep(0.05)
+fate += [number.name for number in signal.sigpending()]
+print(*fate, file=open("fate", "w"), flush=True)
 """)
 
 LOADER = f"{PYTHON} ../loader.py"
@@ -43,9 +46,15 @@ PARENTS = {
     "shell": lambda command: shell(f"{command}; true"),
     "trap": lambda command: shell(with_trap(command)),
     "ignore": lambda command: shell(f"trap '' TERM HUP; env --default-signal {command}; true"),
+    "forward": lambda command: shell(
+        "".join(f"trap 'kill -{name} $!; wait' {name}; " for name in ("TERM", "HUP"))
+        + f"exec 3<&0; {command} <&3 & wait"),
     "jobs": lambda command: shell(f"set -m; {with_trap(command)}", "bash"),
     "timeout": lambda command: f"timeout 30 {command}",
     "session": lambda command: f"setsid -fw {command}",
+    "group": lambda command: f"{PYTHON} -c " + shlex.quote(
+        "import os, subprocess, sys; os.getpid() == os.getpgrp() or os.setpgrp();"
+        " subprocess.run(sys.argv[1:])") + f" {command}",
     "thread": lambda command: f"{PYTHON} -c " + shlex.quote(
         "import subprocess, sys, threading;"
         "threading.Thread(target=subprocess.run, args=[sys.argv[1:]]).start()") + f" {command}",
@@ -79,7 +88,7 @@ def check(index, case):
     time.sleep(0.2)  # Now nothing is new enough to pass for cleanup.
     runner.send_signal(number)
     fate = wait_for(f"{folder}/fate")
-    assert fate == "told\n", (case, fate)
+    assert fate == f"{number.name}\n", (case, fate)
 
     report = report_of(runner, -number)
     assert "FAILED" not in report and "was stopped" not in report, (case, report)
@@ -95,5 +104,9 @@ cases = [
     (draw.choice([signal.SIGTERM, signal.SIGHUP]), draw.choice(list(WRITERS)), parents)
     for parents in stacks
 ]
+
+# Linux sends SIGHUP to a group that loses its last tie to its session while a member is stopped.
+cases += [(signal.SIGTERM, "earlier stage", ["session", "shell", "timeout"])] * 5
+cases += [(signal.SIGTERM, "earlier stage", ["session", "shell", "group", "shell"])] * 5
 with ThreadPoolExecutor(4) as pool:
     list(pool.map(check, range(len(cases)), cases))
