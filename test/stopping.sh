@@ -41,6 +41,12 @@ run 124 "timeout 1 \"\$(readlink /proc/\$PPID/exe)\" -q 'sleep 20' '. ./tidy.sh'
 prints tidied
 says 'interrupted by SIGTERM'
 
+# A signal to the whole group misses a loader under `timeout`, but kills the shell above that.
+printf '%s\n' "$load" > load.sh
+run 124 "timeout 1 '$PROGRAM' -q 'seq 500; sleep 20' 'timeout 20 sh load.sh; true'"
+prints ''
+says 'interrupted by SIGTERM'
+
 # A daemon and its children are left alone.
 run 143 -q "$(half_then TERM)" \
   "( (sleep 1.5 && echo alive > seen) > /dev/null 2>&1 & ); trap 'sleep 2; cat seen; exit 1' TERM; sleep 20"
