@@ -29,6 +29,7 @@ print(*fate, file=open("fate", "w"), flush=True)
 
 LOADER = f"{PYTHON} ../loader.py"
 WRITER = "sleep 30"
+STOPS = [signal.SIGTERM, signal.SIGHUP]
 
 
 def shell(line, name="sh"):
@@ -79,14 +80,23 @@ WRITERS = {
 }
 
 
+# The runner then learns of the signal and of the writer's end at the same moment.
+def kill_group_while_stopped(runner, number):
+    os.kill(runner, signal.SIGSTOP)
+    os.waitpid(runner, os.WUNTRACED)
+    os.killpg(runner, number)
+    time.sleep(0.02)
+    os.kill(runner, signal.SIGCONT)
+
+
 def check(index, case):
-    number, writer, parents = case
+    send, number, writer, parents = case
     folder = f"case{index}"
     os.mkdir(folder)
     runner = start("--events", *(f"cd {folder}; {stage}" for stage in WRITERS[writer](parents)))
     wait_for(f"{folder}/ready")
     time.sleep(0.2)  # Now nothing is new enough to pass for cleanup.
-    runner.send_signal(number)
+    send(runner.pid, number)
     fate = wait_for(f"{folder}/fate")
     assert fate == f"{number.name}\n", (case, fate)
 
@@ -101,12 +111,18 @@ draw = random.Random(1)
 stacks = [[outer, inner] for outer in PARENTS for inner in PARENTS]
 stacks += [draw.choices(list(PARENTS), k=draw.randrange(7)) for _ in range(30)]
 cases = [
-    (draw.choice([signal.SIGTERM, signal.SIGHUP]), draw.choice(list(WRITERS)), parents)
+    (os.kill, draw.choice(STOPS), draw.choice(list(WRITERS)), parents)
     for parents in stacks
 ]
 
 # Linux sends SIGHUP to a group that loses its last tie to its session while a member is stopped.
-cases += [(signal.SIGTERM, "earlier stage", ["session", "shell", "timeout"])] * 5
-cases += [(signal.SIGTERM, "earlier stage", ["session", "shell", "group", "shell"])] * 5
+cases += [(os.kill, signal.SIGTERM, "earlier stage", ["session", "shell", "timeout"])] * 5
+cases += [(os.kill, signal.SIGTERM, "earlier stage", ["session", "shell", "group", "shell"])] * 5
+
+# A signal to the whole group kills a writer at once, so only a link can keep its reader's input open.
+cases += [
+    (draw.choice([os.killpg, kill_group_while_stopped]), draw.choice(STOPS), "earlier stage", parents)
+    for parents in draw.sample(stacks, 40)
+]
 with ThreadPoolExecutor(4) as pool:
     list(pool.map(check, range(len(cases)), cases))
