@@ -52,6 +52,9 @@
   So `--events` doesn't list a SIGSTOP that comes after an interruption.
 - A process that had the signal with the runner's whole group, as from `timeout`, isn't sent it again,
   unless it's recent. To find that out, the runner keeps two idle shells in its group during a run.
+- While a run lasts, the runner looks at what's under the stages every 50 ms, or less often if they
+  have over 50 threads. A stage that has been seen with a process outside the runner's group is given
+  the end of its input 100 ms late, in case that end came from a signal to the group.
 - If one of those four signals kills a stage's shell, the runner waits up to five more seconds for that
   stage's standard error to close, so that a command that got the signal too can finish cleaning up.
 - Children that the runner began with, as in `2> >(logger)`, are never signaled or waited for.

@@ -3,6 +3,7 @@ import exec { ChildId, Exec }
 import sockets
 import tasks
 import unix { Process, SignalKind, Terminal }
+import ./census
 import ./journal { Journal }
 import ./processes { Id }
 import ./sweep { Request }
@@ -29,42 +30,54 @@ pub fn listen() {
 // Waits for a request to stop, and passes it on to the stages and the commands that they run.
 pub fn forward_to(stages: [ChildId]) {
   witness = Witness.start()
-  tasks.cancel_when(
-    () => {
-      _ = journal.changed.wait_until(forever, () => Journal.interruption() is not none)
-    },
-    () => {
-      witness.forget_early_death()
-      _ = tasks.sleep(forever)  // Returning would cancel the wait.
-    },
+  (counted, _) = tasks.cancel_when(
+    () => tasks.all(() => census.keep(stages), () => witness.forget_early_death()),
+    () => journal.await_interruption(forever),
   )
 
-  recent_since = processes.ticks_ago(signal_lag)
-  _ = tasks.sleep(group_lag)
-  sent_to_group = witness.dismiss()
-  received = Journal.interruption() else return
-  if came_from_keyboard(received) { return Journal.enter(:stopping) }
-
-  // A shell that gets SIGINT assumes that its command did too, and goes on waiting for it.
-  signal: SignalKind = if received is :hup { :hup } else { :term }
-  told_group = if sent_to_group == signal { Process.identity().process_group } else { none }
-
   // The links may all close before the last orphan has finished cleaning up.
-  tasks.uncanceled(forever, () => stop_stages(stages, Request { signal, recent_since, told_group }))
+  tasks.uncanceled(forever, () => {
+    // A signal to the whole group can end every stage before the runner has noticed it.
+    if Journal.interruption() is none and witness.dismiss() is not none {
+      journal.await_interruption(signal_lag)
+    }
+
+    received = Journal.interruption() else return
+    if came_from_keyboard(received) {
+      _ = witness.dismiss()
+      return Journal.enter(:stopping)
+    }
+
+    // A shell that gets SIGINT assumes that its command did too, and goes on waiting for it.
+    stop_stages(stages, if received is :hup { :hup } else { :term }, witness, counted)
+  })
 }
 
-fn stop_stages(stages: [ChildId], request: Request) {
+fn stop_stages(stages: [ChildId], signal: SignalKind, witness: Witness, counted: [Id]) {
+  recent_since = processes.ticks_ago(signal_lag)
+
   // A shell may die and leave its command running, so that is adopted and waited for.
   _ = Exec.adopt_orphans()
 
   // The runner may have begun with children of its own, such as the logger in `2> >(logger)`.
   bystanders = other_children()
-  told = request.send(stages.filter_map(stage => child_id(Exec.pid(stage))))
+
+  _ = tasks.sleep(group_lag)
+  told_group = if witness.dismiss() == signal { Process.identity().process_group } else { none }
+  request = Request { signal, recent_since, told_group }
+  var roots = stages.filter_map(stage => child_id(Exec.pid(stage)))
+
+  // These may have lost their parents to the signal itself, which doesn't make them daemons.
+  if told_group is not none {
+    roots.append(counted.filter(id => not request.is_recent(id)))
+  }
+
+  told = request.send(Set.of(roots))
 
   // If the system won't let processes be looked up, the stages themselves are still stopped.
   for stage in reverse stages {
     if told.any(id => id.pid == Exec.pid(stage)) { continue }
-    _ = Exec.signal(stage, request.signal, false)
+    _ = Exec.signal(stage, signal, false)
     _ = Exec.signal(stage, :cont, false)  // A stopped stage can't act on the signal.
   }
 
@@ -82,11 +95,7 @@ fn other_children() -> List<Int>? {
   if Exec.adopted() is :ok(pids) { pids } else { none }
 }
 
-// The parent is checked, since /proc may have been mounted for another PID namespace.
-fn child_id(pid: Int) -> Id? {
-  process = try processes.look_up(pid)
-  if process.parent == Process.pid() { process.id } else { none }
-}
+fn child_id(pid: Int) -> Id? { processes.child_of(Process.pid(), pid)?.id }
 
 // Waits for the orphans, and signals those that weren't `told` while their parents lived.
 fn signal_orphans(stages: [ChildId], spared: [Int], request: Request, told: [Id]) {
@@ -100,7 +109,7 @@ fn signal_orphans(stages: [ChildId], spared: [Int], request: Request, told: [Id]
 
     untold = orphans.filter_map(child_id).filter(id => not signaled.has(id))
     if untold.is_empty() { continue }
-    signaled.extend(request.send(untold))
+    signaled.extend(request.send(Set.of(untold)))
     signaled.extend(untold)  // One that was refused isn't tried again.
   }
 }

@@ -11,6 +11,8 @@ pub shared port Journal = Recorder {
   was_terminated,
   set_aside,
   take_set_aside,
+  note_own_group,
+  has_own_group,
   interruption,
   enter,
   phase,
@@ -24,6 +26,7 @@ pub type Recorder {
   recorded: List<Entry> = [],
   current_phase: Phase = :preparing,
   early_messages: Map<Int, List<u8>> = Map(),  // by stage
+  stages_with_own_group: Set<Int> = Set(),
 }
 
 // A run is `stopping` once an interruption has been passed on to its stages.
@@ -68,6 +71,11 @@ pub fn Recorder.take_set_aside(edit self, stage: Int) -> List<u8>? {
   @early_messages.swap_remove(stage)
 }
 
+// Notes that a process under the stage has been seen outside the runner's process group.
+pub fn Recorder.note_own_group(edit self, stage: Int) { @stages_with_own_group.add(stage) }
+
+pub fn Recorder.has_own_group(self, stage: Int) -> Bool { @stages_with_own_group.has(stage) }
+
 pub fn Recorder.interruption(self) -> SignalKind? { timeline.interruption(@recorded) }
 
 pub fn Recorder.enter(edit self, phase: Phase) {
@@ -80,6 +88,11 @@ pub fn Recorder.phase(self) -> Phase { @current_phase }
 // Waits until the run is in that phase, or the task is canceled.
 pub fn await_phase(phase: Phase) {
   _ = changed.wait_until(forever, () => Journal.phase() == phase)
+}
+
+// Waits until the run has been interrupted, the time is up, or the task is canceled.
+pub fn await_interruption(limit: Duration) {
+  _ = changed.wait_until(limit, () => Journal.interruption() is not none)
 }
 
 pub fn record(stage: Int, event: StageEvent) {

@@ -8,7 +8,7 @@ import tasks
 import ./error_stream
 import ./journal { Journal, record }
 import ./tail { Tail }
-import ./timeline { Written }
+import ./timeline { Written, signal_lag }
 
 // This is what a pipe holds, unless a stage enlarges it.
 pub const pipe_bytes = 64 << 10
@@ -127,6 +127,10 @@ fn Link.pump(self, edit sent: Tail) -> Ending {
 
 fn Link.pass_on_end(self) {
   record(@writer, :closed_output)
+
+  // A signal to the runner's group may have killed the writer and missed the reader, and the
+  // runner may not have noticed it yet.
+  if Journal.has_own_group(@writer + 1) { journal.await_interruption(signal_lag) }
 
   // Let a forwarded signal reach the reader first, or it could commit half of its input.
   if Journal.interruption() is not none {

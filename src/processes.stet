@@ -10,7 +10,7 @@ pub data Id { pid: Pid, started: Int }
 pub type State = running | waiting | stopped | ended
 
 // `withstood` has a bit for each of the first 31 signals that it catches, ignores or blocks.
-pub data Entry { id: Id, parent: Int, group: Int, state: State, withstood: u64 }
+pub data Entry { id: Id, parent: Int, group: Int, state: State, threads: Int, withstood: u64 }
 
 const tick = 10ms
 
@@ -52,6 +52,33 @@ pub fn look_up(pid: Int) -> Entry? {
   if Processes.read(pid) is :ok(entry) { entry } else { none }
 }
 
+// The parent is checked, since the ID may have been reused, or /proc may be another namespace's.
+pub fn child_of(parent: Int, pid: Int) -> Entry? {
+  process = try look_up(pid)
+  if process.parent == parent { process } else { none }
+}
+
+// This is much cheaper than `list`, but finds no children if Linux was built without their files.
+pub fn with_descendants(top: Entry) -> List<Entry> {
+  var found = List<Entry>(), pending: List<Entry> = [top]
+  while pending.pop() is some(process) {
+    pending.append(children(process.id.pid))
+    found.push(process)
+  }
+
+  found
+}
+
+fn children(parent: Int) -> List<Entry> {
+  var found = List<Entry>()
+  for thread in io.list_names("/proc/{parent}/task") catch _ { return [] } {
+    pids = io.read("/proc/{parent}/task/{thread}/children") catch _ { continue }
+    found.append(pids.words().filter_map(word => child_of(parent, try word.to_int())))
+  }
+
+  found
+}
+
 // Returns the start time of a process that began that long ago.
 pub fn ticks_ago(age: Duration) -> Int {
   (Process.read_clock(:since_boot) / 1000 - age.micros()) / tick.micros()
@@ -79,6 +106,7 @@ fn parse_stat(stat: [u8]) -> Entry? {
     parent: try field(fields, 4),
     group: try field(fields, 5),
     state,
+    threads: try field(fields, 20),
     withstood: try u64.of(blocked | ignored | caught),
   }
 }
@@ -95,6 +123,7 @@ test "a process's name can't pass for its other fields" {
     parent: 60,
     group: 70,
     state: :waiting,
+    threads: 1,
     withstood: 16387,
   }
 

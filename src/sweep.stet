@@ -20,7 +20,7 @@ data Target { process: Entry, is_paused: Bool }
 
 // Signals the `roots`, and all that runs under them apart from what may be cleanup. Returns those
 // that have had the signal.
-pub fn Request.send(self, roots: [Id]) -> List<Id> {
+pub fn Request.send(self, roots: Set<Id>) -> List<Id> {
   targets = @pause(roots)
   var told = List<Id>()
   for target in targets {
@@ -34,7 +34,7 @@ pub fn Request.send(self, roots: [Id]) -> List<Id> {
 }
 
 // Returns the targets with parents before their children.
-fn Request.pause(self, roots: [Id]) -> List<Target> {
+fn Request.pause(self, roots: Set<Id>) -> List<Target> {
   deadline = Clock.monotonic() + patience
   var targets = List<Target>()
   loop {
@@ -61,12 +61,20 @@ fn Request.pause(self, roots: [Id]) -> List<Target> {
 }
 
 // Returns the processes that are to be signaled, but aren't yet among the `targets`.
-fn Request.next_generation(self, listed: [Entry], roots: [Id], targets: [Target]) -> List<Entry> {
+fn Request.next_generation(
+  self,
+  listed: [Entry],
+  roots: Set<Id>,
+  targets: [Target],
+) -> List<Entry> {
   by_pid = Map.of(targets, target => (Int(target.process.id.pid), target))
+  root_pids = Set.of(listed.filter(process => roots.has(process.id)).map(root => Int(root.id.pid)))
   listed.filter(process => {
     if by_pid.has(process.id.pid) { return false }
-    if roots.has(process.id) { return true }
-    by_pid.get(process.parent) is some(parent) and not @may_be_cleanup(process, parent)
+    if by_pid.get(process.parent) is some(parent) { return not @may_be_cleanup(process, parent) }
+
+    // A root that's under another one waits for its turn.
+    roots.has(process.id) and not root_pids.has(process.parent)
   })
 }
 
@@ -82,7 +90,7 @@ fn Request.has_reached(self, process: Entry) -> Bool {
   process.group == @told_group and not @is_recent(process.id)
 }
 
-fn Request.is_recent(self, id: Id) -> Bool { id.started >= @recent_since }
+pub fn Request.is_recent(self, id: Id) -> Bool { id.started >= @recent_since }
 
 // This also wakes those that were already stopped, which couldn't act on the signal.
 fn Request.resume(self, targets: [Target]) {

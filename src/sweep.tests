@@ -55,6 +55,7 @@ FakeProcesses is Processes {
       parent: (parent_of(@sketches, index) else -9) + 10,
       group: if sketch.leads_group { pid } else { 5 },
       state: if sketch.is_stuck { :running } else if is_paused { :stopped } else { :waiting },
+      threads: 1,
       withstood: if sketch.traps { 1 << 14 } else { 0 },
     })
   }
@@ -88,7 +89,7 @@ fn check(below: [Sketch], is_group_told: Bool = false) {
   sketches = tops + below
   Processes.sketches = sketches
   began = Clock.monotonic()
-  told = request(is_group_told).send([id_of(sketches, 0)])
+  told = request(is_group_told).send(Set.of([id_of(sketches, 0)]))
   expect Clock.monotonic() - began < 200ms  // A second SIGINT could end the runner after that.
 
   sent = Processes.sent
@@ -128,8 +129,15 @@ test "processes that never stop or rest hold nothing up for long" {
   }))
 }
 
+test "a root that's under another is paused after it, and resumed before it" {
+  sketches = tops + [Sketch { parent: 0 }, Sketch { parent: 2 }]
+  Processes.sketches = sketches
+  _ = request(true).send(Set.of([id_of(sketches, 3), id_of(sketches, 2)]))
+  expect Processes.sent == [(2, :stop), (3, :stop), (3, :cont), (2, :cont)]
+}
+
 test "a process that has been given a root's ID is left alone" {
   Processes.sketches = tops
-  expect request(false).send([Id { pid: 10, started: 1 }]).is_empty()
+  expect request(false).send(Set.of([Id { pid: 10, started: 1 }])).is_empty()
   expect Processes.sent.is_empty()
 }

@@ -20,7 +20,10 @@ pub type Witness { shell: Child? }
 pub fn Witness.start() -> Witness {
   options = Start { input: :pipe, group: :inherit }
   match exec.start(exec.any_program("/bin/sh", ["-c", script]), options) {
-    :started(shell) => Witness { shell }
+    :started(shell) => {
+      Exec.defer_reaping(shell, true)  // This keeps its status, to be asked for more than once.
+      Witness { shell }
+    }
     :not_runnable | :failed(_) => Witness { shell: none }
   }
 }
@@ -29,6 +32,7 @@ pub fn Witness.start() -> Witness {
 pub fn Witness.forget_early_death(self) {
   shell = @shell else return
   if Exec.wait_without_reaping(shell) is :exited and tasks.sleep(signal_lag) is :woke {
+    Exec.defer_reaping(shell, false)
     _ = Exec.wait(shell)
   }
 }
@@ -36,7 +40,7 @@ pub fn Witness.forget_early_death(self) {
 // Ends the witness, and returns the signal that had already killed it, if one had.
 pub fn Witness.dismiss(self) -> SignalKind? {
   shell = try @shell
-  Net.close(try Exec.stream(shell, :input))
-  ending = tasks.uncanceled(answer_time, () => exec.wait_for_end(shell))
+  if Exec.stream(shell, :input) is some(input) { Net.close(input) }
+  ending = tasks.limit_waits(answer_time, () => exec.wait_for_end(shell))
   if ending is :exited(code) { SignalKind.of_number(code - 128) } else { none }
 }

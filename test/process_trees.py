@@ -124,5 +124,8 @@ cases += [
     (draw.choice([os.killpg, kill_group_while_stopped]), draw.choice(STOPS), "earlier stage", parents)
     for parents in draw.sample(stacks, 40)
 ]
+
+# With no link to wait for, the run could be over before the runner has noticed the signal.
+cases += [(kill_group_while_stopped, signal.SIGTERM, "older sibling", ["timeout"])] * 10
 with ThreadPoolExecutor(4) as pool:
     list(pool.map(check, range(len(cases)), cases))

@@ -1,0 +1,40 @@
+// Keeps track of the processes that are running under the stages.
+//
+// A signal to the runner's group misses a command that has left it, as `timeout` does, and may kill
+// its parent before the runner has noticed. By then nothing would tell that command from a daemon.
+import exec { ChildId, Exec }
+import tasks
+import unix { Process }
+import ./journal { Journal }
+import ./processes { Entry, Id }
+
+const shortest_pause = 50ms
+
+// This keeps the cost to a few percent of a core, however large the stages are.
+const pause_per_thread = 1ms
+
+// Runs until it's canceled, and returns those that were under the stages shortly before.
+pub fn keep(stages: [ChildId]) -> List<Id> {
+  // The latest count may have come between a signal and the cancel.
+  var earlier = List<Id>(), latest = List<Id>(), pause = shortest_pause
+  while tasks.sleep(pause) is :woke {
+    found = count(stages)
+    earlier = replace(edit latest, found.map(process => process.id))
+    pause = max(shortest_pause, pause_per_thread * found.sum(process => process.threads))
+  }
+
+  earlier
+}
+
+fn count(stages: [ChildId]) -> List<Entry> {
+  runner_group = Process.identity().process_group
+  var found = List<Entry>()
+  for index, stage in stages {
+    shell = processes.child_of(Process.pid(), Exec.pid(stage)) else continue
+    tree = processes.with_descendants(shell)
+    if tree.any(process => process.group != runner_group) { Journal.note_own_group(index) }
+    found.append(tree)
+  }
+
+  found
+}
