@@ -37,3 +37,32 @@ def check_stranger(bystander):
 
 # A bystander ends while the run is stopping, and leaves its own child behind.
 check_stranger(f"sleep 30 & {until_file('stopping')}; echo $! > left")
+
+# It's the same whenever that process began, and whatever is above and below it.
+for command in "sleep 30", "setsid sleep 30", "sh -c 'trap \"exit 1\" TERM; sleep 5 & wait'":
+    for bystander in [
+        f"({command} & {until_file('stopping')}; echo $! > left); sleep 1",
+        f"{until_file('stopping')}; {command} & echo $! > left",
+        f"{until_file('stopping')}; ({command} & echo $! > left); sleep 1",
+    ]:
+        check_stranger(bystander)
+
+# A stage's own daemon is left alone too, even if the signal goes to the group that it has left.
+for send in os.kill, os.killpg:
+    stop(f"sh -c 'setsid sleep 30 > /dev/null 2>&1 & echo $! > left; sleep 0.2'; {IDLE}", send=send)
+    check_survivor(send)
+
+# What a stage leaves behind as it stops is signaled and waited for, with a bystander or without. Here
+# that's a recent command, which has to be left alone for as long as its shell lives.
+with open("late.sh", "w") as file:
+    file.write(f"trap 'rm gone && sleep 0.1 && echo > told; exit 1' TERM; {until_file('never')}")
+
+LATE = "sh late.sh 2> /dev/null & sleep 0.3; echo > gone; exit 1"
+for bystander in None, "sleep 2":
+    stop(f"trap '{LATE}' TERM; {IDLE}", bystander)
+    assert os.path.exists("told"), bystander
+    os.remove("told")
+
+# With no bystander, that holds however briefly it was under the stage.
+stop(f"trap 'sleep 30 & echo $! > left; exit 1' TERM; {IDLE}")
+assert not is_running(int(wait_for("left")))
