@@ -57,5 +57,7 @@
   the end of its input 100 ms late, in case that end came from a signal to the group.
 - If one of those four signals kills a stage's shell, the runner waits up to five more seconds for that
   stage's standard error to close, so that a command that got the signal too can finish cleaning up.
-- Children that the runner began with, as in `2> >(logger)`, are never signaled or waited for.
+- Children that the runner began with, as in `2> >(logger)`, are never signaled or waited for, and
+  nor is anything that they start. If it has any, or is process 1, a command that's left behind while
+  the run is stopping is only signaled if it was seen under a stage, which can take 20 ms.
 - Stages don't get the environment variables whose names begin with `STET_`.

@@ -30,7 +30,7 @@ fn count(stages: [ChildId]) -> List<Entry> {
   runner_group = Process.identity().process_group
   var found = List<Entry>()
   for index, stage in stages {
-    shell = processes.child_of(Process.pid(), Exec.pid(stage)) else continue
+    shell = processes.own_child(Exec.pid(stage)) else continue
     tree = processes.with_descendants(shell)
     if tree.any(process => process.group != runner_group) { Journal.note_own_group(index) }
     found.append(tree)

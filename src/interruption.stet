@@ -5,13 +5,11 @@ import tasks
 import unix { Process, SignalKind, Terminal }
 import ./census
 import ./journal { Journal }
+import ./orphans { Orphans }
 import ./processes { Id }
 import ./sweep { Request }
 import ./timeline { signal_lag }
 import ./witness { Witness }
-
-// Linux gives no notice of a new orphan, so they have to be looked for.
-const orphan_poll = 20ms
 
 // `timeout` signals the runner first and then the group, which would hit any cleanup begun between.
 const group_lag = 20ms
@@ -55,17 +53,13 @@ pub fn forward_to(stages: [ChildId]) {
 
 fn stop_stages(stages: [ChildId], signal: SignalKind, witness: Witness, counted: [Id]) {
   recent_since = processes.ticks_ago(signal_lag)
-
-  // A shell may die and leave its command running, so that is adopted and waited for.
-  _ = Exec.adopt_orphans()
-
-  // The runner may have begun with children of its own, such as the logger in `2> >(logger)`.
-  bystanders = other_children()
-
+  var orphans = Orphans.adopt(stages)
   _ = tasks.sleep(group_lag)
   told_group = if witness.dismiss() == signal { Process.identity().process_group } else { none }
   request = Request { signal, recent_since, told_group }
-  var roots = stages.filter_map(stage => child_id(Exec.pid(stage)))
+
+  children = stages.map(stage => Exec.pid(stage)) + orphans.survey()
+  var roots = children.filter_map(pid => processes.own_child(pid)?.id)
 
   // These may have lost their parents to the signal itself, which doesn't make them daemons.
   if told_group is not none {
@@ -82,34 +76,10 @@ fn stop_stages(stages: [ChildId], signal: SignalKind, witness: Witness, counted:
   }
 
   Journal.enter(:stopping)
-  if bystanders is some(spared) { signal_orphans(stages, spared, request, told) }
+  orphans.see_out(request, told)
 }
 
 // A terminal has sent these to the stages too, and many programs take a second as "skip cleanup".
 fn came_from_keyboard(signal: SignalKind) -> Bool {
   signal is :int | :quit and unix.Stream.all.any(stream => Terminal.is_terminal(stream))
-}
-
-// Returns the process IDs of the children that aren't stages, if the system can list them.
-fn other_children() -> List<Int>? {
-  if Exec.adopted() is :ok(pids) { pids } else { none }
-}
-
-fn child_id(pid: Int) -> Id? { processes.child_of(Process.pid(), pid)?.id }
-
-// Waits for the orphans, and signals those that weren't `told` while their parents lived.
-fn signal_orphans(stages: [ChildId], spared: [Int], request: Request, told: [Id]) {
-  var signaled = Set.of(told)
-  while tasks.sleep(orphan_poll) is :woke {
-    // This is asked first, so that the list has the orphans of every stage that counts as ended.
-    have_ended = stages.all(stage => Exec.has_ended(stage))
-    children = other_children() else return
-    orphans = children.filter(pid => not spared.has(pid))
-    if have_ended and orphans.is_empty() { return }
-
-    untold = orphans.filter_map(child_id).filter(id => not signaled.has(id))
-    if untold.is_empty() { continue }
-    signaled.extend(request.send(Set.of(untold)))
-    signaled.extend(untold)  // One that was refused isn't tried again.
-  }
 }

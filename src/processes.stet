@@ -52,8 +52,10 @@ pub fn look_up(pid: Int) -> Entry? {
   if Processes.read(pid) is :ok(entry) { entry } else { none }
 }
 
+pub fn own_child(pid: Int) -> Entry? { child_of(Process.pid(), pid) }
+
 // The parent is checked, since the ID may have been reused, or /proc may be another namespace's.
-pub fn child_of(parent: Int, pid: Int) -> Entry? {
+fn child_of(parent: Int, pid: Int) -> Entry? {
   process = try look_up(pid)
   if process.parent == parent { process } else { none }
 }

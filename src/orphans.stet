@@ -1,0 +1,55 @@
+// Adopts the commands that the stages leave behind as they stop, and sees them out.
+import exec { ChildId, Exec }
+import tasks
+import unix { Process }
+import ./processes { Id }
+import ./sweep { Request }
+
+// Linux gives no notice of a new orphan, so they have to be looked for.
+const orphan_poll = 20ms
+
+// An orphan doesn't show where it came from. So if there `may_be_strangers`, only those that were
+// `seen` under a stage count.
+pub type Orphans { stages: List<ChildId>, may_be_strangers: Bool, seen: Set<Id> = Set() }
+
+// If the system can't do this, there are just no orphans.
+pub fn Orphans.adopt(stages: [ChildId]) -> Orphans {
+  _ = Exec.adopt_orphans()
+
+  // The runner may have begun with children of its own, such as the logger in `2> >(logger)`. Their
+  // orphans come to it too, and so do a whole container's if it's process 1.
+  is_childless = Exec.adopted() is :ok(pids) and pids.is_empty()
+  var orphans = Orphans { stages, may_be_strangers: not is_childless or Process.pid() == 1 }
+  _ = orphans.survey()
+  orphans
+}
+
+// Returns the process IDs of the running orphans, and notes what's under them and the stages.
+pub fn Orphans.survey(edit self) -> List<Int> {
+  :ok(children) = Exec.adopted() else return []
+  if not @may_be_strangers { return children }
+
+  own = children.filter(pid => processes.own_child(pid) is some(child) and @seen.has(child.id))
+  for top in (@stages.map(stage => Exec.pid(stage)) + own).filter_map(processes.own_child) {
+    @seen.extend(processes.with_descendants(top).map(process => process.id))
+  }
+
+  own
+}
+
+// Waits for the stages and their orphans, and signals each orphan that hasn't been `told`.
+pub fn Orphans.see_out(edit self, request: Request, told: [Id]) {
+  @seen.extend(told)
+  var signaled = Set.of(told)
+  while tasks.sleep(orphan_poll) is :woke {
+    // This is asked first, so that the list has the orphans of every stage that counts as ended.
+    have_ended = @stages.all(stage => Exec.has_ended(stage))
+    pids = @survey()
+    if have_ended and pids.is_empty() { return }
+
+    untold = pids.filter_map(pid => processes.own_child(pid)?.id).filter(id => not signaled.has(id))
+    if untold.is_empty() { continue }
+    signaled.extend(request.send(Set.of(untold)))
+    signaled.extend(untold)  // One that was refused isn't tried again.
+  }
+}
