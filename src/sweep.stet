@@ -14,13 +14,36 @@ const patience = 80ms
 // whole group can reach a shell before the runner has noticed its own copy. If the signal is known
 // to have gone to a process group, that's the `told_group`.
 pub data Request { signal: SignalKind, recent_since: Int, told_group: Int? }
+  where signal is :term | :hup
 
 // `is_paused` is false if the system refused.
 data Target { process: Entry, is_paused: Bool }
 
+spec fn step(kind: SignalKind) -> Int {
+  match kind {
+    :stop => 0
+    :cont => 2
+    else => 1
+  }
+}
+
+spec fn was_resumed(paused: Id) -> Bool {
+  any Processes.signal(id, kind) returned _ { id == paused and kind == :cont }
+}
+
 // Signals the `roots`, and all that runs under them apart from what may be cleanup. Returns those
 // that have had the signal.
 pub fn Request.send(self, roots: Set<Id>) -> List<Id> {
+  // All pausing is done before any process is told, and all telling before any is resumed.
+  claim before Processes.signal(_, kind) {
+    every Processes.signal(_, earlier) returned _ { step(earlier) <= step(kind) }
+  }
+
+  // Nothing is left paused.
+  claim every Processes.signal(id, kind) returned _ {
+    if kind == :stop { was_resumed(id) }
+  }
+
   targets = @pause(roots)
   var told = List<Id>()
   for target in targets {
@@ -35,9 +58,17 @@ pub fn Request.send(self, roots: Set<Id>) -> List<Id> {
 
 // Returns the targets with parents before their children.
 fn Request.pause(self, roots: Set<Id>) -> List<Target> {
+  claim every Processes.signal(id, _) returned _ {
+    any target in result { target.process.id == id }
+  }
+
   deadline = Clock.monotonic() + patience
   var targets = List<Target>()
   loop {
+    invariant every Processes.signal(id, _) returned _ {
+      any target in targets { target.process.id == id }
+    }
+
     listed = processes.list()
     var next = @next_generation(listed, roots, targets)
 
@@ -45,16 +76,24 @@ fn Request.pause(self, roots: Set<Id>) -> List<Target> {
     if next.is_empty() { return targets }
 
     while not next.is_empty() {
-      generation = next.map(process => {
-        Target { process, is_paused: Processes.signal(process.id, :stop) }
-      })
+      invariant every Processes.signal(id, _) returned _ {
+        any target in targets { target.process.id == id }
+      }
+
+      first = targets.size
+      for process in next {
+        invariant every Processes.signal(id, _) returned _ {
+          any target in targets { target.process.id == id }
+        }
+
+        targets.push(Target { process, is_paused: Processes.signal(process.id, :stop) })
+      }
 
       // A parent that saw its child stop might give up on it, as a shell with job control does.
-      for target in generation {
+      for target in targets[first..] {
         target.await_state(deadline, state => state is :stopped | :ended)
       }
 
-      targets.append(generation)
       next = @next_generation(listed, roots, targets)
     }
   }
@@ -67,6 +106,19 @@ fn Request.next_generation(
   roots: Set<Id>,
   targets: [Target],
 ) -> List<Entry> {
+  // It never strays from the trees under the roots.
+  claim every process in result {
+    roots.has(process.id) or any target in targets { target.process.id.pid == process.parent }
+  }
+
+  // It misses no child that's too old to be cleanup.
+  claim every process in listed {
+    if process.id.started < @recent_since
+        and any target in targets { target.process.id.pid == process.parent } {
+      result.has(process) or any target in targets { target.process.id.pid == process.id.pid }
+    }
+  }
+
   by_pid = Map.of(targets, target => (Int(target.process.id.pid), target))
   root_pids = Set.of(listed.filter(process => roots.has(process.id)).map(root => Int(root.id.pid)))
   listed.filter(process => {
@@ -94,12 +146,24 @@ pub fn Request.is_recent(self, id: Id) -> Bool { id.started >= @recent_since }
 
 // This also wakes those that were already stopped, which couldn't act on the signal.
 fn Request.resume(self, targets: [Target]) {
+  claim every target in targets { was_resumed(target.process.id) }
+  claim every Processes.signal(_, kind) returned _ { kind == :cont }
+
   deadline = Clock.monotonic() + patience
   parents = Set.of(targets.map(target => target.process.parent))
 
   // Inner groups go first, so that a shell with job control never sees its job stopped. Linux would
   // also send SIGHUP to a group that was orphaned with a member still stopped.
-  for members in reverse targets.group_by(target => target.process.group).values() {
+  groups = targets.group_by(target => target.process.group).values()
+  prove every target in targets {
+    any members in groups { members.has(target) }
+  }
+
+  for at, members in reverse groups {
+    invariant every done in at..groups.size {
+      every member in groups[done] { was_resumed(member.process.id) }
+    }
+
     // A parent such as `timeout` passes the signal on. If it does so while its children are paused,
     // they get the two as one, and have no cleanup yet for it to hit.
     for member in members {
