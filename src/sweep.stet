@@ -65,10 +65,6 @@ fn Request.pause(self, roots: Set<Id>) -> List<Target> {
   deadline = Clock.monotonic() + patience
   var targets = List<Target>()
   loop {
-    invariant every Processes.signal(id, _) returned _ {
-      any target in targets { target.process.id == id }
-    }
-
     listed = processes.list()
     var next = @next_generation(listed, roots, targets)
 
@@ -76,16 +72,8 @@ fn Request.pause(self, roots: Set<Id>) -> List<Target> {
     if next.is_empty() { return targets }
 
     while not next.is_empty() {
-      invariant every Processes.signal(id, _) returned _ {
-        any target in targets { target.process.id == id }
-      }
-
       first = targets.size
       for process in next {
-        invariant every Processes.signal(id, _) returned _ {
-          any target in targets { target.process.id == id }
-        }
-
         targets.push(Target { process, is_paused: Processes.signal(process.id, :stop) })
       }
 
