@@ -27,6 +27,17 @@ fate += [number.name for number in signal.sigpending()]
 print(*fate, file=open("fate", "w"), flush=True)
 """)
 
+# Like su, this outlives the signal, and stops itself whenever it sees its child stop.
+with open("su.py", "w") as file:
+    file.write("""
+import os, signal, sys
+for number in signal.SIGTERM, signal.SIGHUP:
+    signal.signal(number, lambda *_: None)
+child = os.spawnvp(os.P_NOWAIT, sys.argv[1], sys.argv[1:])
+while os.WIFSTOPPED(os.waitpid(child, os.WUNTRACED)[1]):
+    os.kill(os.getpid(), signal.SIGSTOP)
+""")
+
 LOADER = f"{PYTHON} ../loader.py"
 WRITER = "sleep 30"
 STOPS = [signal.SIGTERM, signal.SIGHUP]
@@ -56,6 +67,7 @@ PARENTS = {
     "group": lambda command: f"{PYTHON} -c " + shlex.quote(
         "import os, subprocess, sys; os.getpid() == os.getpgrp() or os.setpgrp();"
         " subprocess.run(sys.argv[1:])") + f" {command}",
+    "like su": lambda command: f"{PYTHON} ../su.py {command}",
     "thread": lambda command: f"{PYTHON} -c " + shlex.quote(
         "import subprocess, sys, threading;"
         "threading.Thread(target=subprocess.run, args=[sys.argv[1:]]).start()") + f" {command}",
