@@ -40,16 +40,23 @@ pub fn Orphans.survey(edit self) -> List<Int> {
 // Waits for the stages and their orphans, and signals each orphan that hasn't been `told`.
 pub fn Orphans.see_out(edit self, request: Request, told: [Id]) {
   @seen.extend(told)
-  var signaled = Set.of(told)
+  var signaled = Set.of(told), handled = Set<Int>()
   while tasks.sleep(orphan_poll) is :woke {
     // This is asked first, so that the list has the orphans of every stage that counts as ended.
     have_ended = @stages.all(stage => Exec.has_ended(stage))
     pids = @survey()
     if have_ended and pids.is_empty() { return }
 
-    untold = pids.filter_map(pid => processes.own_child(pid)?.id).filter(id => not signaled.has(id))
-    if untold.is_empty() { continue }
-    signaled.extend(request.send(Set.of(untold)))
-    signaled.extend(untold)  // One that was refused isn't tried again.
+    new = pids.filter(pid => not handled.has(pid))
+    handled.extend(new)
+    untold = new.filter_map(pid => processes.own_child(pid)?.id).filter(id => not signaled.has(id))
+    if not untold.is_empty() { signaled.extend(request.send(Set.of(untold))) }
+
+    // If the system won't let processes be looked up, the orphans themselves are still stopped.
+    for pid in new {
+      if signaled.any(id => id.pid == pid) { continue }
+      _ = Exec.signal_adopted(pid, request.signal)
+      _ = Exec.signal_adopted(pid, :cont)
+    }
   }
 }
