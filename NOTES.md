@@ -1,5 +1,13 @@
 # Notes
 
+## Open questions
+- **Should Ctrl-C be passed on to commands outside the runner's process group?** It isn't, since the
+  keyboard's signals were to stay as they are. But the terminal doesn't reach a loader under `timeout`,
+  so that one sees its input end and may commit half of it, against rule 8.
+- **Is it acceptable that a signal to the whole group can break rule 8 inside a stage?** In
+  `'dump | timeout 9 load'` it kills `dump` and misses `load`, before the runner can do anything. We see
+  no way to prevent that. With `dump` as a stage of its own, the rule holds.
+
 ## Rules that must always hold
 1. A stage killed by a broken pipe is never blamed when its reader finished successfully.
 2. A failure is only put down to another stage if a closed pipe or an end of input was seen on every
@@ -48,14 +56,16 @@
 - An interrupted stage that shows no broken pipe is listed as interrupted.
 - The stages are sent SIGHUP for a SIGHUP, and SIGTERM for the others. On a terminal, SIGINT and SIGQUIT
   are taken to be from the keyboard, and aren't sent again.
+- The signal is passed on 20 ms after it comes, since `timeout` signals the group just after the runner.
 - The processes under the stages are paused by SIGSTOP while the signal is sent, and then get SIGCONT.
-  So `--events` doesn't list a SIGSTOP that comes after an interruption.
+  So `--events` doesn't list a SIGSTOP that comes after an interruption. With thousands of processes
+  the pause can outlast 200 ms, and a second SIGINT during it may leave some of them stopped.
 - A process that had the signal with the runner's whole group, as from `timeout`, isn't sent it again,
   unless it's recent. To find that out, the runner keeps two idle shells in its group during a run.
 - While a run lasts, the runner looks at what's under the stages every 50 ms, or less often if they
   have over 50 threads. A stage that has been seen with a process outside the runner's group is given
   the end of its input 100 ms late, in case that end came from a signal to the group.
-- If one of those four signals kills a stage's shell, the runner waits up to five more seconds for that
+- If an interrupting signal kills a stage's shell, the runner waits up to five more seconds for that
   stage's standard error to close, so that a command that got the signal too can finish cleaning up.
 - Children that the runner began with, as in `2> >(logger)`, are never signaled or waited for, and
   nor is anything that they start. If it has any, or is process 1, a command that's left behind while

@@ -44,8 +44,7 @@ if a stage's shell couldn't be started.
 SIGTERM, SIGHUP, SIGINT or SIGQUIT stops a run. The runner passes that on to each stage's shell and
 every process under it, at any depth and in any process group, even if the shells above it trap or
 ignore the signal. Each gets it before its input can end, so a loader won't take half of its rows for
-all of them. The runner then waits, reports, and ends by the signal. The keyboard's Ctrl-C and Ctrl-\\
-aren't passed on, since the terminal sends them to the runner's whole process group.
+all of them. The runner then waits, reports, and ends by the signal.
 
 A command that a trap starts in order to clean up isn't signaled while its shell waits for it. There
 are two limits:
@@ -57,6 +56,15 @@ are two limits:
 
 If the system won't let the runner see or signal a process, as under `sudo`, that one isn't told. The
 runner still signals the others, waits and reports.
+
+A signal to the runner's whole process group, as from `timeout`, is passed on to the processes that
+have left that group. Those in it don't get it twice, unless they're recent. But then:
+- A command outside the group can see its input end first, if its writer is inside the group and in
+  the same stage. Make that writer a stage of its own.
+- A daemon is stopped too if its parent was still under a stage about 100 ms before, since the signal
+  may be what ended that parent. Finding such commands needs Linux's `/proc/PID/task/TID/children`.
+
+The keyboard's signals, such as Ctrl-C, aren't passed on. So they only reach the runner's own group.
 
 ## How it decides
 
@@ -156,6 +164,12 @@ src/tail.stet, src/journal.stet, src/runner.stet and src/main.stet):
 - Once a pipeline has run, the program exits with the diagnosis's code, or by the signal that was
   recorded as interrupting it. It prints a report if that's anything but 0.
 
+**Passing on a signal** is proved to do these things, whatever the system answers (src/sweep.stet):
+- Among the processes that it signals together, all pausing comes before any is told to stop, and all
+  telling comes before any is resumed. Each one that was sent SIGSTOP is sent SIGCONT.
+- At each step down the trees, it picks only the processes that it was asked to start from, and children
+  of those that it has picked. It misses no listed child that's too old to be cleanup.
+
 The proofs stop at the system's calls. They take its answers on trust, and don't show that a run
 ends, or that it never panics. That every stage has ended before the diagnosis is checked on each run.
 
@@ -165,5 +179,7 @@ ends, or that it never panics. That every stage has ended before the diagnosis i
 - which messages count as complaints, and that those from before a cut don't
 - whether a stage had written or closed its output, and whether the runner's own reader has left
 - passing on the stages' messages (and slow/ tries a reader that stalls for a minute)
-- catching signals, passing them on, and waiting for cleanup
+- catching signals, finding the processes to pass them on to, and that each is told before its input ends
+- leaving cleanup, daemons and other programs' processes alone, and waiting for cleanup
+- carrying on when the system refuses a signal, which is tried on a fake
 - the report's wording, and that it agrees with the diagnosis
