@@ -1,17 +1,17 @@
 # Notes
 
 ## Open questions
-- **Should Ctrl-C be passed on to commands outside the runner's process group?** It isn't, since the
-  keyboard's signals were to stay as they are. But the terminal doesn't reach a loader under `timeout`,
-  so that one sees its input end and may commit half of it, against rule 8.
-- **Is it acceptable that a signal to the whole group can break rule 8 inside a stage?** In
-  `'dump | timeout 9 load'` it kills `dump` and misses `load`, before the runner can do anything. We see
-  no way to prevent that. With `dump` as a stage of its own, the rule holds.
+- **Who is named if a stage lost its reader, and something that it left behind then blocks its input?**
+  It didn't exit with 0, so it doesn't count as running, and if its reader left on purpose the old rules
+  excuse it. That would leave a stalled run with no cause, against rule 12, but calling it `STALLED`
+  would blame it, against rule 1. So the report puts the stall down to what it left behind, with code
+  124, and ranks that after every blamed or stalled stage.
 
 ## Rules that must always hold
 1. A stage killed by a broken pipe is never blamed when its reader finished successfully.
 2. A failure is only put down to another stage if a closed pipe or an end of input was seen on every
-   link between them. Any other failure is reported separately.
+   link between them, or a stage was waiting on that link at a stall. Any other failure is reported
+   separately.
 3. A stage that only choked on cut-off input, or lost its reader, isn't named as the culprit.
 4. A run never looks successful if a stage failed, unless that stage showed a broken pipe after
    its reader had left on purpose. This has one limit: a broken pipe that the last stage shows just
@@ -23,9 +23,14 @@
 7. A stage is never named as a cause ahead of the blamed stage whose failure took its reader away,
    whichever of them ended first.
 8. When I stop a run, no command under a stage sees its input end before it has been told to stop,
-   within the limits that README.md gives.
+   within the limits that README.md gives. That holds for the keyboard's signals too, which are passed
+   on as SIGTERM, but only to the stages' processes outside the runner's group. I accept that in
+   `'dump | timeout 9 load'`, as one stage, a signal to the whole group can end the input first.
 9. The runner never signals a process that no stage started.
 10. Stopping a run doesn't cut a stage's cleanup short.
+11. A run is never stopped as stalled if a byte passed along a link within the last SECONDS.
+12. A stalled run never looks successful, and always names a cause. A waiting stage is never that cause.
+13. Stopping a stalled run keeps every rule for stopping a run.
 
 ## Other rules
 - Each stage is run by `/bin/sh -c`. A `|` inside one is that stage's own business, and isn't watched.
@@ -55,7 +60,8 @@
   stages' shells are killed within two seconds.
 - An interrupted stage that shows no broken pipe is listed as interrupted.
 - The stages are sent SIGHUP for a SIGHUP, and SIGTERM for the others. On a terminal, SIGINT and SIGQUIT
-  are taken to be from the keyboard, and aren't sent again.
+  are taken to be from the keyboard. Then no process in the runner's group is sent SIGTERM, even a
+  recent one, and the runner doesn't wait for those that the stages leave behind there.
 - The signal is passed on 20 ms after it comes, since `timeout` signals the group just after the runner.
 - The processes under the stages are paused by SIGSTOP while the signal is sent, and then get SIGCONT.
   So `--events` doesn't list a SIGSTOP that comes after an interruption. With thousands of processes
@@ -71,3 +77,19 @@
   nor is anything that they start. If it has any, or is process 1, a command that's left behind while
   the run is stopping is only signaled if it was seen under a stage, which can take 20 ms.
 - Stages don't get the environment variables whose names begin with `STET_`.
+
+### Stalls
+- SECONDS is digits with at most one point, so `.5` will do, but `1e3`, `+5` and `5s` won't.
+- A stall is noticed up to 20 ms late, or 2% of SECONDS if that's more, to at most 200 ms. A suspension
+  that's shorter than that may count as quiet time. A runner that's starved of CPU notices later.
+- Nothing is passed along a link from the stall until the stages have been told to stop.
+- A stage that exited with 0 isn't running just because data that it wrote is still in its pipe.
+- A stalled or waiting stage hasn't finished successfully, as rule 1 means that, whatever its exit code.
+- A stalled stage whose output had been cut by the stall's time ranks with the blamed stages that were cut.
+- An interruption after the stall leaves the headline as it is. Only `--events` lists it.
+- A waiting stage is shown with its last message from before the stall.
+- At a stall no signal has come, so a command doesn't pass for cleanup just for being under 100 ms old.
+- Once a stalled run's stage and its cleanup have ended, whatever still holds its side of a link is a
+  daemon. The runner closes that link after 250 ms or more, unless the daemon is still reading what a live
+  stage writes, or the stage's own data may still be on its way. Nor does it wait five seconds for the
+  daemon to close standard error, unless it began with children of its own or is process 1.
