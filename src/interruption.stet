@@ -41,22 +41,20 @@ pub fn forward_to(stages: [ChildId]) {
     }
 
     received = Journal.interruption() else return
-    if came_from_keyboard(received) {
-      _ = witness.dismiss()
-      return Journal.enter(:stopping)
-    }
-
-    // A shell that gets SIGINT assumes that its command did too, and goes on waiting for it.
-    stop_stages(stages, if received is :hup { :hup } else { :term }, witness, counted)
+    stop_stages(stages, received, witness, counted)
   })
 }
 
-fn stop_stages(stages: [ChildId], signal: SignalKind, witness: Witness, counted: [Id]) {
+fn stop_stages(stages: [ChildId], received: SignalKind, witness: Witness, counted: [Id]) {
+  // A shell that gets SIGINT assumes that its command did too, and goes on waiting for it.
+  signal: SignalKind = if received is :hup { :hup } else { :term }
+  is_from_keyboard = came_from_keyboard(received)
   recent_since = processes.ticks_ago(signal_lag)
   var orphans = Orphans.adopt(stages)
   _ = tasks.sleep(group_lag)
-  told_group = if witness.dismiss() == signal { Process.identity().process_group } else { none }
-  request = Request { signal, recent_since, told_group }
+  is_group_told = witness.dismiss() == signal or is_from_keyboard
+  told_group = if is_group_told { Process.identity().process_group } else { none }
+  request = Request { signal, recent_since, told_group, is_from_keyboard }
 
   children = stages.map(stage => Exec.pid(stage)) + orphans.survey()
   var roots = children.filter_map(pid => processes.own_child(pid)?.id)
@@ -70,7 +68,7 @@ fn stop_stages(stages: [ChildId], signal: SignalKind, witness: Witness, counted:
 
   // If the system won't let processes be looked up, the stages themselves are still stopped.
   for stage in reverse stages {
-    if told.any(id => id.pid == Exec.pid(stage)) { continue }
+    if is_from_keyboard or told.any(id => id.pid == Exec.pid(stage)) { continue }
     _ = Exec.signal(stage, signal, false)
     _ = Exec.signal(stage, :cont, false)  // A stopped stage can't act on the signal.
   }
@@ -79,7 +77,7 @@ fn stop_stages(stages: [ChildId], signal: SignalKind, witness: Witness, counted:
   orphans.see_out(request, told)
 }
 
-// A terminal has sent these to the stages too, and many programs take a second as "skip cleanup".
+// A terminal has sent these to the whole group, and many programs take a second as "skip cleanup".
 fn came_from_keyboard(signal: SignalKind) -> Bool {
   signal is :int | :quit and unix.Stream.all.any(stream => Terminal.is_terminal(stream))
 }

@@ -45,18 +45,30 @@ pub fn Orphans.see_out(edit self, request: Request, told: [Id]) {
     // This is asked first, so that the list has the orphans of every stage that counts as ended.
     have_ended = @stages.all(stage => Exec.has_ended(stage))
     pids = @survey()
-    if have_ended and pids.is_empty() { return }
-
     new = pids.filter(pid => not handled.has(pid))
     handled.extend(new)
     untold = new.filter_map(pid => processes.own_child(pid)?.id).filter(id => not signaled.has(id))
     if not untold.is_empty() { signaled.extend(request.send(Set.of(untold))) }
 
+    // A background command ignores the keyboard's signals, so one in the group may never end.
+    are_any_left = if request.is_from_keyboard {
+      signaled.keys().any(id => is_running_outside_group(id, request))
+    } else {
+      not pids.is_empty()
+    }
+
+    if have_ended and not are_any_left { return }
+
     // If the system won't let processes be looked up, the orphans themselves are still stopped.
     for pid in new {
-      if signaled.any(id => id.pid == pid) { continue }
+      if request.is_from_keyboard or signaled.any(id => id.pid == pid) { continue }
       _ = Exec.signal_adopted(pid, request.signal)
       _ = Exec.signal_adopted(pid, :cont)
     }
   }
+}
+
+fn is_running_outside_group(id: Id, request: Request) -> Bool {
+  process = processes.look_up(id.pid) else return false
+  process.id == id and process.state is not :ended and not request.leaves_to_terminal(process)
 }

@@ -12,9 +12,14 @@ const patience = 80ms
 
 // A command that began at `recent_since` or later may be a trap's cleanup, since a signal to the
 // whole group can reach a shell before the runner has noticed its own copy. If the signal is known
-// to have gone to a process group, that's the `told_group`.
-pub data Request { signal: SignalKind, recent_since: Int, told_group: Int? }
-  where signal is :term | :hup
+// to have gone to a process group, that's the `told_group`. If the request `is_from_keyboard`, that
+// group had the terminal's signal instead, and none of it is sent this one.
+pub data Request {
+  signal: SignalKind,
+  recent_since: Int,
+  told_group: Int?,
+  is_from_keyboard: Bool = false,
+} where signal is :term | :hup
 
 // `is_paused` is false if the system refused.
 data Target { process: Entry, is_paused: Bool }
@@ -127,7 +132,11 @@ fn Request.may_be_cleanup(self, process: Entry, parent: Target) -> Bool {
 
 // A recent process may have begun after its group was signaled.
 fn Request.has_reached(self, process: Entry) -> Bool {
-  process.group == @told_group and not @is_recent(process.id)
+  @leaves_to_terminal(process) or (process.group == @told_group and not @is_recent(process.id))
+}
+
+pub fn Request.leaves_to_terminal(self, process: Entry) -> Bool {
+  @is_from_keyboard and process.group == @told_group
 }
 
 pub fn Request.is_recent(self, id: Id) -> Bool { id.started >= @recent_since }

@@ -4,9 +4,13 @@ import sim
 import unix { SignalKind }
 import ./processes { Entry, Id, Processes }
 
+// How the signal that's being passed on was sent.
+type Origin = runner_alone | whole_group | keyboard
+
 // Every process is in group 5, unless it leads its own.
-fn request(is_group_told: Bool) -> Request {
-  Request { signal: :term, recent_since: 100, told_group: if is_group_told { 5 } else { none } }
+fn request(origin: Origin) -> Request {
+  told_group = if origin is :runner_alone { none } else { 5 }
+  Request { signal: :term, recent_since: 100, told_group, is_from_keyboard: origin is :keyboard }
 }
 
 // `parent` picks an earlier process. One that `starts_late` appears just as its parent is paused.
@@ -72,30 +76,34 @@ with Processes = FakeProcesses {}
 
 fn range_of(sketches: [Sketch]) -> List<Int> { List.filled_by(sketches.size, index => index) }
 
-fn was_told(sketch: Sketch, is_group_told: Bool) -> Bool {
-  is_group_told and not sketch.leads_group and not sketch.is_recent
+fn was_told(sketch: Sketch, origin: Origin) -> Bool {
+  match origin {
+    :runner_alone => false
+    :whole_group => not sketch.leads_group and not sketch.is_recent
+    :keyboard => not sketch.leads_group
+  }
 }
 
 // Whether the process is under the stage, with nothing that may be cleanup at or above it.
-fn is_in_reach(sketches: [Sketch], index: Int, is_group_told: Bool) -> Bool {
+fn is_in_reach(sketches: [Sketch], index: Int, origin: Origin) -> Bool {
   above = parent_of(sketches, index) else return index == 0
   parent = sketches[above]
-  parent_lives = parent.traps or parent.is_refused or was_told(parent, is_group_told)
-  is_in_reach(sketches, above, is_group_told) and not (sketches[index].is_recent and parent_lives)
+  parent_lives = parent.traps or parent.is_refused or was_told(parent, origin)
+  is_in_reach(sketches, above, origin) and not (sketches[index].is_recent and parent_lives)
 }
 
-fn check(below: [Sketch], is_group_told: Bool = false) {
+fn check(below: [Sketch], origin: Origin = :runner_alone) {
   sim.set_max_delay(0ms)  // Only the sweep's own waits are timed.
   sketches = tops + below
   Processes.sketches = sketches
   began = Clock.monotonic()
-  told = request(is_group_told).send(Set.of([id_of(sketches, 0)]))
+  told = request(origin).send(Set.of([id_of(sketches, 0)]))
   expect Clock.monotonic() - began < 200ms  // A second SIGINT could end the runner after that.
 
   sent = Processes.sent
   for index, sketch in sketches {
-    is_due = is_in_reach(sketches, index, is_group_told)
-    had_it = was_told(sketch, is_group_told)
+    is_due = is_in_reach(sketches, index, origin)
+    had_it = was_told(sketch, origin)
     expect told.has(id_of(sketches, index)) == (is_due and (had_it or not sketch.is_refused))
 
     var kinds = sent.filter(call => call.0 == index).map(call => call.1)
@@ -113,8 +121,8 @@ fn check(below: [Sketch], is_group_told: Bool = false) {
   expect sent.map(call => [SignalKind.stop, :term, :cont].find(call.1) else -1).is_sorted()
 }
 
-test "all under a stage are told at once, and just once" (below: Sketches, is_group_told: Bool) {
-  check(below, is_group_told)
+test "all under a stage are told at once, and just once" (below: Sketches, origin: Origin) {
+  check(below, origin)
 }
 
 test "a refusal doesn't hide the processes below it" {
@@ -132,12 +140,12 @@ test "processes that never stop or rest hold nothing up for long" {
 test "a root that's under another is paused after it, and resumed before it" {
   sketches = tops + [Sketch { parent: 0 }, Sketch { parent: 2 }]
   Processes.sketches = sketches
-  _ = request(true).send(Set.of([id_of(sketches, 3), id_of(sketches, 2)]))
+  _ = request(:whole_group).send(Set.of([id_of(sketches, 3), id_of(sketches, 2)]))
   expect Processes.sent == [(2, :stop), (3, :stop), (3, :cont), (2, :cont)]
 }
 
 test "a process that has been given a root's ID is left alone" {
   Processes.sketches = tops
-  expect request(false).send(Set.of([Id { pid: 10, started: 1 }])).is_empty()
+  expect request(:runner_alone).send(Set.of([Id { pid: 10, started: 1 }])).is_empty()
   expect Processes.sent.is_empty()
 }

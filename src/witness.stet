@@ -8,8 +8,10 @@ import unix { SignalKind }
 import ./timeline { signal_lag }
 
 // The witness is the subshell, so that a signal to just the runner's children doesn't reach it. It
-// ends when its input does, and the shell exits with its status.
-const script = "trap '' INT QUIT; trap : TERM HUP; (read line); exit $?"
+// ends when its input does, and the shell exits with its status. It traps SIGINT and SIGQUIT, so
+// as not to take the shell with it or dump core.
+const script =
+  "trap : INT QUIT TERM HUP;" + " (trap 'exit 130' INT; trap 'exit 131' QUIT; read line); exit $?"
 
 // It only takes this long to answer if someone has stopped it.
 const answer_time = 1s
