@@ -9,6 +9,7 @@ import ./error_stream
 import ./journal { Journal, record }
 import ./tail { Tail }
 import ./timeline { Written, signal_lag }
+import ./traffic { Traffic }
 
 // This is what a pipe holds, unless a stage enlarges it.
 pub const pipe_bytes = 64 << 10
@@ -23,7 +24,7 @@ pub data Link { writer: Int, source: ConnId, errors: ConnId, sink: ConnId } wher
 type Ending = end_of_output | reader_gone(had_more: Bool)
 
 spec fn accepted_bytes() -> Int {
-  net.write_counted.calls.sum(call => if call.result is some((_, accepted)) { accepted } else { 0 })
+  Net.write_some.calls.sum(call => if call.result is some(:sent(count)) { count } else { 0 })
 }
 
 spec fn output_end_is_recorded(writer: Int) -> Bool {
@@ -65,7 +66,8 @@ pub fn Link.relay(self) -> Tail {
   var sent = Tail.new()
 
   // An idle writer has to lose its reader too, since one such as `tail -f` is watching for that.
-  ending = tasks.cancel_when(() => @pump(edit sent), () => { _ = Net.wait_for_close(@sink) })
+  ending = tasks.cancel_when(() => @pump(edit sent), () => @watch_ends())
+  Traffic.note_flow(@writer, :closing)
   match ending {
     :end_of_output => @pass_on_end()
     :reader_gone(had_more) => @cut_writer(sent, had_more)
@@ -73,19 +75,32 @@ pub fn Link.relay(self) -> Tail {
 
   Net.close(@source)
   Net.close(@sink)
+  Traffic.note_flow(@writer, if ending is :end_of_output { :ended } else { :cut })
   sent
+}
+
+// Returns when the reader has gone. Meanwhile it notes if the writer does, which `pump` can't see
+// while the link is backed up.
+fn Link.watch_ends(self) {
+  _ = tasks.cancel_when(
+    () => Net.wait_for_close(@sink),
+    () => {
+      if Net.wait_for_close(@source) is :closed { Traffic.note_writer_gone(@writer) }
+      _ = tasks.sleep(forever)  // Returning would cancel the watch on the reader.
+    },
+  )
 }
 
 fn Link.pump(self, edit sent: Tail) -> Ending {
   claim sent.total == old sent.total + accepted_bytes()
   claim before Tail.add(_, kept) {
-    last net.write_counted(_, bytes, _) returned outcome and kept == bytes.first_items(outcome.1)
+    last Link.send(_, bytes) returned accepted and kept == bytes.first_items(accepted)
   }
 
   // Reads and writes take turns, and each write is just what the read before it gave.
-  claim before net.write_counted(to, bytes, _) {
-    to == @sink
-      and Net.read.calls.size == net.write_counted.calls.size + 1
+  claim before Link.send(link, bytes) {
+    link == self
+      and Net.read.calls.size == Link.send.calls.size + 1
       and last Net.read(_, chunk, _) returned :ok(_)
       and bytes == chunk
   }
@@ -93,22 +108,21 @@ fn Link.pump(self, edit sent: Tail) -> Ending {
   // Nothing more is read until all that came before has been accepted, so the data has no gaps.
   claim before Net.read(from, _, _) {
     from == @source
-      and Net.read.calls.size == net.write_counted.calls.size
-      and every net.write_counted(_, bytes, _) returned outcome { outcome.1 == bytes.size }
+      and Net.read.calls.size == Link.send.calls.size
+      and every Link.send(_, bytes) returned accepted { accepted == bytes.size }
   }
 
-  claim never uses Net.write except [net.write_counted]
+  claim never uses Net.write except [Link.send]
   claim match result {
     :end_of_output => last Net.read returned :closed
     :reader_gone(false) => last Net.read returned :canceled | :timed_out
-    :reader_gone(true) =>
-      last net.write_counted(_, bytes, _) returned outcome and outcome.1 < bytes.size
+    :reader_gone(true) => last Link.send(_, bytes) returned accepted and accepted < bytes.size
   }
 
   var chunk = List<u8>()
   chunk.reserve(pipe_bytes)
   loop {
-    invariant Net.read.calls.size == net.write_counted.calls.size
+    invariant Net.read.calls.size == Link.send.calls.size
 
     chunk.clear()
     match Net.read(@source, edit chunk, pipe_bytes) {
@@ -119,9 +133,28 @@ fn Link.pump(self, edit sent: Tail) -> Ending {
     }
 
     // The reader may go partway through a write, so only what was accepted is counted.
-    (_, accepted) = net.write_counted(@sink, chunk, forever)
+    accepted = @send(chunk)
     sent.add(chunk[..accepted])
     if accepted < chunk.size { return :reader_gone(true) }
+  }
+}
+
+// Returns how many of the `bytes` were accepted, which is all of them unless the reader goes. Each
+// piece is noted as it passes, since a slow reader may take minutes over the whole.
+fn Link.send(self, bytes: [u8]) -> Int {
+  claim 0 <= result <= bytes.size and result == accepted_bytes()
+  claim before Net.write_some(to, rest) { to == @sink and rest == bytes[accepted_bytes()..] }
+  claim never uses Net.write except [Net.write_some]
+
+  var accepted = 0
+  loop {
+    invariant accepted == accepted_bytes()
+
+    rest = bytes[accepted..]
+    :sent(count) = Net.write_some(@sink, rest) else return accepted
+    Traffic.note_write(@writer, rest.size, count)
+    accepted += count
+    if count == rest.size or Net.wait_for_any([], [@sink]) is not :ready(_) { return accepted }
   }
 }
 

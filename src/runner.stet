@@ -11,6 +11,7 @@ import ./link { Link }
 import ./run { Run }
 import ./status { Status }
 import ./tail { Tail }
+import ./traffic { Meter, Traffic }
 
 pub type NotStarted { pub stage: Int, pub reason: system.FsError }
 
@@ -20,7 +21,7 @@ type Stage { index: Int, child: Child, outside_output: ConnId? }
 // Each of `commands` is a shell line. If one can't be started, those before it are killed. Unless
 // `is_quiet`, the stages' error messages are passed on as they come.
 pub fn run_pipeline(commands: [Text], is_quiet: Bool) -> Run {
-  with Journal = Recorder.new() {
+  with Journal = Recorder.new(), Traffic = Meter.new(commands.size - 1) {
     // `listen` comes first, so that it runs in main's task.
     (_, (links, errors)) = tasks.all(interruption.listen, () => run_stages(commands, is_quiet))
     Run { commands, links, errors, entries: Journal.entries() }
