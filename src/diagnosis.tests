@@ -100,3 +100,51 @@ test "an interruption doesn't hide an earlier failure" {
   stopped = Observed { status: :killed(15), was_interrupted: true }
   expect diagnose([piped, stopped, failed]) == [:lost_reader(1), :interrupted, :blamed]
 }
+
+const stalled = Observed { status: :killed(15), ended_at: 9s, stance: :stalled(5s) }
+const blocked = Observed { ..stalled, stance: :waiting_for_reader }
+const starved = Observed { ..stalled, stance: :waiting_for_input }
+
+test "waiting stages follow from the stalled one, however they all end" (status: Status) {
+  stages = [blocked, blocked, stalled, starved, starved].map(stage => Observed { ..stage, status })
+  expect diagnose(stages) == [
+    :waiting_for_reader(2),
+    :waiting_for_reader(2),
+    :stalled,
+    :waiting_for_input(2),
+    :waiting_for_input(2),
+  ]
+
+  expect exit_code(stages) == 124
+}
+
+test "stalled and waiting stages count as failed for their neighbors" {
+  expect diagnose([piped, stalled, fine_at_end]) == [:lost_reader(1), :stalled, :passed_on(1)]
+  expect diagnose([piped, blocked, stalled, starved, failed_at_end])
+    == [:lost_reader(2), :waiting_for_reader(2), :stalled, :waiting_for_input(2), :choked(2)]
+}
+
+test "a stage can wait for what a failed neighbor left behind" {
+  expect diagnose([failed, failed_at_end, starved]) == [:blamed, :choked(0), :waiting_for_input(0)]
+  stages = [blocked, Observed { ..failed, stance: :left_input_blocked }]
+  expect diagnose(stages) == [:waiting_for_reader(1), :blamed]
+  expect exit_code(stages) == 3
+}
+
+test "what an excused stage left behind fails the run, without that stage being blamed" {
+  stages = [blocked, Observed { ..piped, stance: :left_input_blocked }, fine]
+  expect diagnose(stages) == [:waiting_for_reader(1), :left_input_blocked, :succeeded]
+  expect exit_code(stages) == 124
+}
+
+test "an earlier failure comes first, and then the stalled stages from the end" {
+  stages = [stalled, Observed { ..failed, ended_at: 1s }, Observed { ..stalled, ended_at: 20s }]
+  expect causes(stages, diagnose(stages)) == [1, 2, 0]
+  expect exit_code(stages) == 3
+}
+
+test "a stalled stage is ranked by whether its output was cut, as a blamed one is" {
+  cut = Output.cut_before_writing
+  stages = [stalled, Observed { ..failed, output: cut }, Observed { ..stalled, output: cut }, fine]
+  expect causes(stages, diagnose(stages)) == [0, 2, 1]
+}

@@ -155,14 +155,18 @@ fn Report.stage_table(self) -> Text {
 }
 
 table label(verdict: Verdict) -> Str {
-  :succeeded         => "ok"
-  :reader_left       => "ok, reader left early"
-  :passed_on(_)      => "input cut off"
-  :choked(_)         => "choked on cut-off input"
-  :lost_reader(_)    => "lost its reader"
-  :blamed            => "FAILED"
-  :stray_broken_pipe => "unexplained"
-  :interrupted       => "interrupted"
+  :succeeded             => "ok"
+  :reader_left           => "ok, reader left early"
+  :passed_on(_)          => "input cut off"
+  :choked(_)             => "choked on cut-off input"
+  :lost_reader(_)        => "lost its reader"
+  :blamed                => "FAILED"
+  :stray_broken_pipe     => "unexplained"
+  :interrupted           => "interrupted"
+  :stalled               => "STALLED"
+  :waiting_for_reader(_) => "waiting for its reader"
+  :waiting_for_input(_)  => "waiting for input"
+  :left_input_blocked    => "left its input blocked"
 }
 
 fn Report.command(self, at: Int) -> Text {
