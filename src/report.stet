@@ -4,19 +4,21 @@ import unicode
 import ./diagnosis { Observed, Verdict }
 import ./excerpt
 import ./run { Run }
+import ./stall { Stall }
 import ./status
 import ./timeline { Event, StageEvent }
+import ./traffic { Flow }
 
 const short_command_chars = 40
 
-type Report { run: read Run, stages: List<Observed>, verdicts: List<Verdict> }
+type Report { run: read Run, stages: List<Observed>, verdicts: List<Verdict>, stall: Stall? }
 
 // Returns a section for each cause, starting with the likely culprit, and then lists the stages.
 pub fn render(run: Run) -> Text {
   stages = run.stages()
   verdicts = diagnosis.diagnose(stages)
   causes = diagnosis.causes(stages, verdicts)
-  report = Report { run, stages, verdicts }
+  report = Report { run, stages, verdicts, stall: timeline.find_stall(run.entries) }
 
   var sections: List<Text> = [report.headline(causes.first())]
   for rank, cause in causes {
@@ -38,6 +40,7 @@ fn describe_event(event: Event) -> Text {
   match event {
     :stage(at, happened) => "stage {at + 1} {describe_stage_event(happened)}"
     :interrupted(signal) => "the runner received {status.signal_name(signal.number)}"
+    :stalled(_) => "the pipeline stalled"
   }
 }
 
@@ -57,7 +60,7 @@ fn describe_stage_event(event: StageEvent) -> Text {
 }
 
 fn Report.headline(self, first_cause: Int?) -> Text {
-  if timeline.interruption(@run.entries) is some(signal) {
+  if @stall is none and timeline.interruption(@run.entries) is some(signal) {
     return "whichstage: the pipeline was interrupted by {status.signal_name(signal.number)}.\n"
   }
 
@@ -66,23 +69,41 @@ fn Report.headline(self, first_cause: Int?) -> Text {
     return "whichstage: the pipeline failed at stage {first + 1}.\n"
   }
 
+  if @verdicts[first] is :stalled | :left_input_blocked {
+    return "whichstage: the pipeline stalled at stage {first + 1}.\n"
+  }
+
   "whichstage: the pipeline didn't finish, but no stage is to blame.\n"
 }
 
 fn Report.cause_section(self, at: Int, is_first: Bool) -> Text {
   title = match @verdicts[at] {
-    :blamed if is_first => "Likely culprit"
-    :blamed => "Separate failure, which nothing connects to the above"
+    :blamed | :stalled if is_first => "Likely culprit"
+    :blamed | :stalled => "Separate failure, which nothing connects to the above"
     :stray_broken_pipe => "Unexplained broken pipe"
     :interrupted => "Interrupted"
+    :left_input_blocked => "Left something behind that held up the pipeline"
     else => panic("only a cause has a section")
   }
 
   stage = @stages[at]
   var section = "{title}: stage {at + 1} ({@command(at)})\n"
   section.add("  It {stage.status.describe()} after {seconds(stage.ended_at)}.\n")
-  if caveat(stage) is some(sentence) { section.add("  {sentence}\n") }
+  if @verdicts[at] is :stalled | :left_input_blocked and @stall is some(found) {
+    section.add("  The pipeline was stopped when nothing had moved for {seconds(found.quiet)}.\n")
+    if found.input(at) is some(flow) { section.add("  {describe_stalled_input(flow)}\n") }
+  } else if caveat(stage) is some(sentence) {
+    section.add("  {sentence}\n")
+  }
+
   section + @messages(at) + @input(at) + @consequences(at)
+}
+
+table describe_stalled_input(flow: Flow) -> Str {
+  :backed_up        => "It wasn't taking its input."
+  :cut              => "It wasn't taking its input, which it had closed."
+  :ended            => "Its input had ended."
+  :open or :closing => "Its input was still open."
 }
 
 // Points out what the diagnosis had to leave open.
@@ -130,6 +151,8 @@ fn Report.consequence(self, at: Int, cause: Int) -> List<Text> {
     :passed_on(_) => "succeeded, but on cut-off input from stage {at}"
     :choked(_) => "{ending} on cut-off input from stage {at}"
     :lost_reader(_) => "{ending} after losing its reader, stage {at + 2}"
+    :waiting_for_input(_) => "was waiting for input from stage {at}"
+    :waiting_for_reader(_) => "was waiting for its reader, stage {at + 2}"
     else => panic("no other verdict has a cause")
   }
 

@@ -1,5 +1,6 @@
 import ./tail { Tail }
 import ./timeline { Entry, StageEvent }
+import ./traffic { Gauge }
 
 fn tail_of(text: Str) -> Tail {
   var stream = Tail.new()
@@ -196,4 +197,59 @@ test "the headline and the table agree with the diagnosis and the links" {
     expect row.contains("FAILED") == (verdicts[at] == :blamed)
     expect row.contains(" ok") == (verdicts[at] is :succeeded | :reader_left)
   }
+}
+
+// Each stage is running at the stall, and then has one of the `endings`.
+fn stalled_run(flows: [Flow], endings: [status.Status]) -> Run {
+  found = Stall { quiet: 1.5s, links: flows.map(flow => Gauge { flow }) }
+  var entries: List<Entry> = [Entry { at: 2s, event: :stalled(found) }]
+  for stage, ending in endings {
+    entries.push(Entry { at: 3s, event: :stage(stage, :ended(ending)) })
+  }
+
+  Run {
+    commands: List.filled_by(endings.size, stage => "c{stage + 1}"),
+    links: flows.map(_ => tail_of("row\n")),
+    errors: List.filled_by(endings.size, stage => tail_of("from {stage + 1}\n")),
+    entries,
+  }
+}
+
+test "a stall is reported beside the real endings, even if an interruption follows" {
+  var run = stalled_run([:backed_up, :open], [:killed(15), :killed(13), :exited(0)])
+  if each(false, true) {
+    run.entries.insert(1, Entry { at: 2s, event: :interrupted(:term) })
+  }
+
+  expect render_events(run).contains("2.000s  the pipeline stalled\n")
+  expect render(run) == """
+    whichstage: the pipeline stalled at stage 2.
+
+    Likely culprit: stage 2 (c2)
+      It was killed by SIGPIPE after 3.000s.
+      The pipeline was stopped when nothing had moved for 1.500s.
+      It wasn't taking its input.
+      Its last error messages:
+        | from 2
+      The last data it was sent, of 4 bytes:
+        | row
+      What followed from it:
+        Stage 3 (c3) was waiting for input from stage 2.
+          | from 3
+        Stage 1 (c1) was waiting for its reader, stage 2.
+          | from 1
+
+    Stage  Command  Ending                 Verdict                 Bytes to next
+    1      c1       was killed by SIGTERM  waiting for its reader              4
+    2      c2       was killed by SIGPIPE  STALLED                             4
+    3      c3       exited with 0          waiting for input                   -
+
+    """
+}
+
+test "a stalled stage's section says what had become of its input" {
+  (flow, sentence) = each((Flow.ended, "Its input had ended."), (Flow.cut, "which it had closed."))
+  sections = render(stalled_run([flow], [:exited(0), :exited(0)])).split_text("\n\n").list()
+  expect sections[1].starts_with("Likely culprit: stage 2") and sections[1].contains(sentence)
+  expect sections[2].starts_with("Separate failure") and not sections[2].contains("input")
 }

@@ -1,12 +1,13 @@
 // What the runner saw happen, in order, and what each stage could have noticed of it.
 import unix { SignalKind }
 import ./diagnosis { Observed }
+import ./stall { Stall }
 import ./status { SignalNumber, Status }
 
 // `at` counts from the start of the run.
 pub data Entry { at: Duration, event: Event }
 
-pub type Event = stage(Int, StageEvent) | interrupted(SignalKind)
+pub type Event = stage(Int, StageEvent) | interrupted(SignalKind) | stalled(Stall)
 
 pub type StageEvent =
   | started(pid: Int)
@@ -39,6 +40,14 @@ pub fn interruption(entries: [Entry]) -> SignalKind? {
   none
 }
 
+pub fn find_stall(entries: [Entry]) -> Stall? {
+  for entry in entries {
+    if entry.event is :stalled(found) { return found }
+  }
+
+  none
+}
+
 // Returns what happened to the stage `index` in the entry `at`, if that entry is about it.
 spec fn event_at(entries: [Entry], index: Int, at: Int) -> StageEvent? {
   if not 0 <= at < entries.size { return none }
@@ -49,9 +58,28 @@ spec fn has_ended_before(entries: [Entry], index: Int, at: Int) -> Bool {
   any earlier in 0..at { event_at(entries, index, earlier) is some(:ended(_)) }
 }
 
-// Like `event_at`, but only for what came in time for the stage to notice it.
+spec fn has_stalled_before(entries: [Entry], at: Int) -> Bool {
+  any earlier in 0..min(at, entries.size) { entries[earlier].event is :stalled(_) }
+}
+
+// Returns how the stage had ended by the entry `limit`, if it had.
+spec fn ending_before(entries: [Entry], index: Int, limit: Int) -> Status? {
+  if limit <= 0 { return none }
+  if event_at(entries, index, limit - 1) is some(:ended(status)) { return status }
+  ending_before(entries, index, limit - 1)
+}
+
+// Like `event_at`, but only for what came in time for the stage to notice it, and before any stall.
 spec fn event_in_time(entries: [Entry], index: Int, at: Int) -> StageEvent? {
-  if has_ended_before(entries, index, at) { none } else { event_at(entries, index, at) }
+  is_late = has_ended_before(entries, index, at) or has_stalled_before(entries, at)
+  if is_late { none } else { event_at(entries, index, at) }
+}
+
+spec fn stalled_while_cut(entries: [Entry], index: Int, at: Int) -> Bool {
+  0 <= at < entries.size
+    and entries[at].event is :stalled(found)
+    and found.stance(index, ending_before(entries, index, at), entries[at].at) is :stalled(_)
+    and found.links.get(index)?.flow is some(:cut)
 }
 
 // The next four look only at the entries before `limit`.
@@ -66,7 +94,10 @@ spec fn got_end_of_input(entries: [Entry], index: Int, limit: Int) -> Bool {
 }
 
 spec fn was_cut(entries: [Entry], index: Int, limit: Int) -> Bool {
-  any at in 0..limit { event_in_time(entries, index, at) is some(:output_cut(_)) }
+  any at in 0..limit {
+    event_in_time(entries, index, at) is some(:output_cut(_))
+      or stalled_while_cut(entries, index, at)
+  }
 }
 
 spec fn complained_after_cut(entries: [Entry], index: Int, limit: Int) -> Bool {
@@ -97,14 +128,28 @@ pub fn observe(entries: [Entry], index: Int) -> Observed? {
   // Whether it had written is what was recorded with the cut.
   claim if result is some(stage) and stage.output != :never_cut {
     any at in 0..entries.size {
-      event_in_time(entries, index, at) is some(:output_cut(written))
-        and (written == :nothing) == (stage.output == :cut_before_writing)
+      stalled_while_cut(entries, index, at)
+        or (event_in_time(entries, index, at) is some(:output_cut(written))
+          and (written == :nothing) == (stage.output == :cut_before_writing))
     }
   }
 
   claim if result is some(stage) {
-    stage.was_interrupted == any entry in entries {
-      entry.event is :interrupted(_) and entry.at <= stage.ended_at + 100ms
+    stage.was_interrupted
+      == (not has_stalled_before(entries, entries.size) and any entry in entries {
+        entry.event is :interrupted(_) and entry.at <= stage.ended_at + 100ms
+      })
+  }
+
+  // It's judged by how things stood at the stall.
+  claim if result is some(stage) {
+    if has_stalled_before(entries, entries.size) {
+      any at, entry in entries {
+        entry.event is :stalled(found)
+          and stage.stance == found.stance(index, ending_before(entries, index, at), entry.at)
+      }
+    } else {
+      stage.stance == :finished
     }
   }
 
@@ -112,21 +157,34 @@ pub fn observe(entries: [Entry], index: Int) -> Observed? {
     stage.writes_to_socket == got_socket(entries, index, entries.size)
   }
 
-  var seen = Observed { status: :exited(0) }, has_ended = false
+  var seen = Observed { status: :exited(0) }, has_ended = false, has_stalled = false
   for done, entry in entries {
     invariant has_ended == has_ended_before(entries, index, done)
+    invariant has_stalled == has_stalled_before(entries, done)
+    invariant ending_before(entries, index, done) == if has_ended { seen.status } else { none }
     invariant seen.was_given_end_of_input == got_end_of_input(entries, index, done)
     invariant (seen.output != :never_cut) == was_cut(entries, index, done)
     invariant seen.said_broken_pipe == complained_after_cut(entries, index, done)
 
+    if entry.event is :stalled(found) {
+      has_stalled = true
+      seen.stance = found.stance(index, if has_ended { seen.status } else { none }, entry.at)
+
+      // A stage that still counts as running can have been cut after its exit.
+      if seen.stance is :stalled(_) and found.links.get(index) is some(link) and link.flow is :cut {
+        seen.output = if link.passed == 0 { :cut_before_writing } else { :cut_after_writing }
+      }
+    }
+
     :stage(subject, event) = entry.event else continue
     if subject != index { continue }
+    is_in_time = not has_ended and not has_stalled
     match event {
       :given_socket => seen.writes_to_socket = true
 
-      // What's done to a stage's pipes after it has ended can't be why it ended.
-      :given_end_of_input => if not has_ended { seen.was_given_end_of_input = true }
-      :output_cut(written) => if not has_ended {
+      // What's done to a stage's pipes after it has ended or stalled can't be why it did.
+      :given_end_of_input => if is_in_time { seen.was_given_end_of_input = true }
+      :output_cut(written) => if is_in_time {
         seen.output = if written is :nothing { :cut_before_writing } else { :cut_after_writing }
       }
 
@@ -141,7 +199,9 @@ pub fn observe(entries: [Entry], index: Int) -> Observed? {
     }
   }
 
-  seen.was_interrupted =
-    entries.any(entry => entry.event is :interrupted(_) and entry.at <= seen.ended_at + signal_lag)
+  seen.was_interrupted = not has_stalled
+    and entries.any(
+      entry => entry.event is :interrupted(_) and entry.at <= seen.ended_at + signal_lag
+    )
   if has_ended { seen } else { none }
 }

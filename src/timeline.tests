@@ -1,3 +1,5 @@
+import ./traffic { Gauge }
+
 const failure = StageEvent.ended(:exited(1))
 
 // The events are a second apart.
@@ -43,4 +45,30 @@ test "an interruption covers the stages that end around it or later" {
   ]
 
   expect observe(entries.sorted_by(entry => entry.at), 0)?.was_interrupted == expected
+}
+
+test "nothing that follows a stall changes how a stage is judged" {
+  events: List<Event> = [
+    :stage(2, failure),
+    :stalled(Stall { quiet: 1s, links: [Gauge { flow: :backed_up }, Gauge {}] }),
+    :interrupted(:term),
+    :stage(1, :given_end_of_input),
+    :stage(1, :output_cut(:nothing)),
+    :stage(1, :said_broken_pipe),
+    :stage(1, failure),
+  ]
+
+  entries = events.map(event => Entry { at: 0s, event })
+  expect observe(entries, 1) == Observed { status: :exited(1), stance: :stalled(0s) }
+  expect observe(entries, 2) == Observed { status: :exited(1) }
+}
+
+test "a cut after the exit counts if the stage is still running at a stall" {
+  found = Stall { quiet: 1s, links: [Gauge { flow: :backed_up }, Gauge { flow: :cut }] }
+  events: List<Event> = [
+    :stage(1, :ended(:exited(0))),
+    :stage(1, :output_cut(:nothing)),
+    :stalled(found),
+  ]
+  expect observe(events.map(event => Entry { at: 0s, event }), 1)?.output == :cut_before_writing
 }
