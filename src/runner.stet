@@ -142,4 +142,5 @@ fn Stage.await_exit(self) {
 fn Stage.record_end(self, status: Status) {
   if status != :exited(0) { link.notice_outside_cut(@index, @outside_output) }
   record(@index, :ended(status))
+  Traffic.note_exit()
 }

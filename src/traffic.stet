@@ -1,6 +1,14 @@
 // What each link of a run in progress is doing now, and how much it has passed along.
 
-pub shared port Traffic = Meter { note_write, note_flow, note_writer_gone, gauge, gauges }
+pub shared port Traffic = Meter {
+  note_write,
+  note_flow,
+  note_writer_gone,
+  note_exit,
+  moves,
+  gauge,
+  gauges,
+}
 
 pub type Flow =
   | open       // The runner is waiting for data.
@@ -12,19 +20,30 @@ pub type Flow =
 // A writer can close its side while the link is still backed up with its data.
 pub data Gauge { flow: Flow = :open, passed: Int = 0, has_writer: Bool = true }
 
-// A link goes by the index of the stage that writes to it.
-pub type Meter { links: List<Gauge> }
+// A link goes by the index of the stage that writes to it. `move_count` goes up whenever a byte
+// passes, a link closes or a stage ends.
+pub type Meter { links: List<Gauge>, move_count: Int = 0 }
 
 pub fn Meter.new(link_count: Size) -> Meter { Meter { links: List.filled(link_count, Gauge {}) } }
 
 pub fn Meter.note_write(edit self, link: Int, offered: Int, accepted: Int) {
+  claim (@move_count > old @move_count) == (accepted > 0)
+
+  if accepted > 0 { @move_count += 1 }
   @links[link].passed += accepted
   @links[link].flow = if accepted < offered { :backed_up } else { :open }
 }
 
-pub fn Meter.note_flow(edit self, link: Int, flow: Flow) { @links[link].flow = flow }
+pub fn Meter.note_flow(edit self, link: Int, flow: Flow) {
+  @move_count += 1
+  @links[link].flow = flow
+}
 
 pub fn Meter.note_writer_gone(edit self, link: Int) { @links[link].has_writer = false }
+
+pub fn Meter.note_exit(edit self) { @move_count += 1 }
+
+pub fn Meter.moves(self) -> Int { @move_count }
 
 pub fn Meter.gauge(self, link: Int) -> Gauge { @links[link] }
 
