@@ -1,4 +1,5 @@
-// Stops the pipeline when the runner is told to stop, so that it can still report.
+// Stops the pipeline when the runner is told to stop or the run stalls, so that it can still
+// report.
 import exec { ChildId, Exec }
 import sockets
 import tasks
@@ -25,22 +26,28 @@ pub fn listen() {
   if received is some(signal) { Journal.add(Clock.monotonic(), :interrupted(signal)) }
 }
 
-// Waits for a request to stop, and passes it on to the stages and the commands that they run.
+// Waits for a request to stop, and passes it on to the stages and the commands that they run. A
+// stall counts as a SIGTERM, and no later request is passed on.
 pub fn forward_to(stages: [ChildId]) {
   witness = Witness.start()
   (counted, _) = tasks.cancel_when(
     () => tasks.all(() => census.keep(stages), () => witness.forget_early_death()),
-    () => journal.await_interruption(forever),
+    () => journal.await_reason_to_stop(),
   )
 
   // The links may all close before the last orphan has finished cleaning up.
   tasks.uncanceled(forever, () => {
     // A signal to the whole group can end every stage before the runner has noticed it.
-    if Journal.interruption() is none and witness.dismiss() is not none {
+    if not Journal.must_stop() and witness.dismiss() is not none {
       journal.await_interruption(signal_lag)
     }
 
-    received = Journal.interruption() else return
+    received: SignalKind = if Journal.has_stalled() {
+      :term
+    } else {
+      Journal.interruption() else return
+    }
+
     stop_stages(stages, received, witness, counted)
   })
 }
@@ -49,11 +56,15 @@ fn stop_stages(stages: [ChildId], received: SignalKind, witness: Witness, counte
   // A shell that gets SIGINT assumes that its command did too, and goes on waiting for it.
   signal: SignalKind = if received is :hup { :hup } else { :term }
   is_from_keyboard = came_from_keyboard(received)
-  recent_since = processes.ticks_ago(signal_lag)
+  var recent_since = processes.ticks_ago(signal_lag)
   var orphans = Orphans.adopt(stages)
   _ = tasks.sleep(group_lag)
   is_group_told = witness.dismiss() == signal or is_from_keyboard
   told_group = if is_group_told { Process.identity().process_group } else { none }
+
+  // After a stall with no signal, no trap has run, so nothing is cleanup yet.
+  if Journal.interruption() is none and not is_group_told { recent_since = processes.ticks_ago(0s) }
+
   request = Request { signal, recent_since, told_group, is_from_keyboard }
 
   children = stages.map(stage => Exec.pid(stage)) + orphans.survey()

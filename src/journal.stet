@@ -14,6 +14,8 @@ pub shared port Journal = Recorder {
   note_own_group,
   has_own_group,
   interruption,
+  has_stalled,
+  must_stop,
   enter,
   phase,
 }
@@ -29,8 +31,8 @@ pub type Recorder {
   stages_with_own_group: Set<Int> = Set(),
 }
 
-// A run is `stopping` once an interruption has been passed on to its stages.
-pub type Phase = preparing | running | stopping | over
+// A run is `stopping` once its stages have been told to stop, after an interruption or a stall.
+pub type Phase = preparing | running | stalled | stopping | over
 
 pub fn Recorder.new() -> Recorder { Recorder { began: Clock.monotonic() } }
 
@@ -78,6 +80,10 @@ pub fn Recorder.has_own_group(self, stage: Int) -> Bool { @stages_with_own_group
 
 pub fn Recorder.interruption(self) -> SignalKind? { timeline.interruption(@recorded) }
 
+pub fn Recorder.has_stalled(self) -> Bool { timeline.find_stall(@recorded) is not none }
+
+pub fn Recorder.must_stop(self) -> Bool { @interruption() is not none or @has_stalled() }
+
 pub fn Recorder.enter(edit self, phase: Phase) {
   @current_phase = phase
   changed.wake_all()
@@ -94,6 +100,9 @@ pub fn await_phase(phase: Phase) {
 pub fn await_interruption(limit: Duration) {
   _ = changed.wait_until(limit, () => Journal.interruption() is not none)
 }
+
+// Waits until the run has been interrupted or has stalled, or the task is canceled.
+pub fn await_reason_to_stop() { _ = changed.wait_until(forever, () => Journal.must_stop()) }
 
 pub fn record(stage: Int, event: StageEvent) {
   claim Journal.add.calls.size == 1

@@ -150,6 +150,9 @@ fn Link.send(self, bytes: [u8]) -> Int {
   loop {
     invariant accepted == accepted_bytes()
 
+    // Otherwise a run could be stopped as stalled just after a byte had passed.
+    if Journal.phase() is :stalled { journal.await_phase(:stopping) }
+
     rest = bytes[accepted..]
     :sent(count) = Net.write_some(@sink, rest) else return accepted
     Traffic.note_write(@writer, rest.size, count)
@@ -166,7 +169,7 @@ fn Link.pass_on_end(self) {
   if Journal.has_own_group(@writer + 1) { journal.await_interruption(signal_lag) }
 
   // Let a forwarded signal reach the reader first, or it could commit half of its input.
-  if Journal.interruption() is not none {
+  if Journal.must_stop() {
     journal.await_phase(:stopping)
     _ = tasks.sleep(250ms)  // A recent command is only signaled once its parent has ended.
   }

@@ -6,18 +6,24 @@ import ./report
 import ./run { Run }
 import ./runner
 import ./timeline
+import ./watchdog
 
 // Runs a pipeline, and says which stage broke it. Each STAGE is a shell command, whose output is
 // piped to the next, as in: whichstage 'zcat log.gz' 'sort' 'head -n 5'
 data Options {
   stages: Stages,
-  quiet: Bool,   // don't pass on the stages' error messages as they come
-  always: Bool,  // print the report even if the pipeline succeeds
-  events: Bool,  // end the report with a list of every event
+  quiet: Bool,             // don't pass on the stages' error messages as they come
+  always: Bool,            // print the report even if the pipeline succeeds
+  events: Bool,            // end the report with a list of every event
+  stall: watchdog.Limit?,  // stop if nothing moves for this long, and say which stage held it up
 }
 
 Options is cli.Cli {
-  stages as "STAGE", quiet as "-q --quiet", always as "-a --always", events as "-e --events"
+  stages as "STAGE",
+  quiet as "-q --quiet",
+  always as "-a --always",
+  events as "-e --events",
+  stall as "--stall SECONDS"
 }
 
 type Stages = List<Text> where it.size > 0
@@ -37,8 +43,10 @@ fn print_report(run: Run, options: Options) {
 fn main() -> u8 {
   // The stages that were asked for are run, once.
   claim cli.read failed _ or runner.run_pipeline.calls.size == 1
-  claim before runner.run_pipeline(commands, _) {
-    last cli.read<Options> returned options and commands == options.stages
+  claim before runner.run_pipeline(commands, _, stall_limit) {
+    last cli.read<Options> returned options
+      and commands == options.stages
+      and stall_limit == options.stall
   }
 
   // The exit code is the diagnosis of the run that took place, and a failure is always reported.
@@ -56,7 +64,7 @@ fn main() -> u8 {
     or every runner.run_pipeline returned run { timeline.interruption(run.entries) is none }
 
   options = cli.read<Options>("whichstage") catch e { return cli.report(e) }
-  run = runner.run_pipeline(options.stages, options.quiet) catch e {
+  run = runner.run_pipeline(options.stages, options.quiet, options.stall) catch e {
     return io.report(runner_failed, "whichstage: stage {e.stage + 1} didn't start: {e.reason}")
   }
 

@@ -18,3 +18,12 @@ test "a stage that can't be started is the runner's own failure" with scenarios 
     }
   })
 }
+
+test "a wrong limit is a wrong command line" with scenarios {
+  scenarios.run(main, autostart: false, () => {
+    for seconds in ["0.09", "86401", "1e2", "5s"] {
+      outcome = run_command("--stall {seconds} true")
+      expect outcome.exit_code == 2 and outcome.stderr.contains("a decimal from 0.1 to 86400")
+    }
+  })
+}

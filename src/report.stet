@@ -90,7 +90,7 @@ fn Report.cause_section(self, at: Int, is_first: Bool) -> Text {
   var section = "{title}: stage {at + 1} ({@command(at)})\n"
   section.add("  It {stage.status.describe()} after {seconds(stage.ended_at)}.\n")
   if @verdicts[at] is :stalled | :left_input_blocked and @stall is some(found) {
-    section.add("  The pipeline was stopped when nothing had moved for {seconds(found.quiet)}.\n")
+    section.add("  Nothing had moved for {seconds(found.quiet)} when the run stalled.\n")
     if found.input(at) is some(flow) { section.add("  {describe_stalled_input(flow)}\n") }
   } else if caveat(stage) is some(sentence) {
     section.add("  {sentence}\n")

@@ -227,7 +227,7 @@ test "a stall is reported beside the real endings, even if an interruption follo
 
     Likely culprit: stage 2 (c2)
       It was killed by SIGPIPE after 3.000s.
-      The pipeline was stopped when nothing had moved for 1.500s.
+      Nothing had moved for 1.500s when the run stalled.
       It wasn't taking its input.
       Its last error messages:
         | from 2

@@ -9,9 +9,11 @@ import ./interruption
 import ./journal { Journal, Recorder, record }
 import ./link { Link }
 import ./run { Run }
+import ./stall { Stall }
 import ./status { Status }
 import ./tail { Tail }
 import ./traffic { Meter, Traffic }
+import ./watchdog { Limit }
 
 pub type NotStarted { pub stage: Int, pub reason: system.FsError }
 
@@ -19,24 +21,26 @@ pub type NotStarted { pub stage: Int, pub reason: system.FsError }
 type Stage { index: Int, child: Child, outside_output: ConnId? }
 
 // Each of `commands` is a shell line. If one can't be started, those before it are killed. Unless
-// `is_quiet`, the stages' error messages are passed on as they come.
-pub fn run_pipeline(commands: [Text], is_quiet: Bool) -> Run {
+// `is_quiet`, the stages' error messages are passed on as they come. Without a `stall_limit`, no
+// run stalls.
+pub fn run_pipeline(commands: [Text], is_quiet: Bool, stall_limit: Limit?) -> Run {
   with Journal = Recorder.new(), Traffic = Meter.new(commands.size - 1) {
     // `listen` comes first, so that it runs in main's task.
-    (_, (links, errors)) = tasks.all(interruption.listen, () => run_stages(commands, is_quiet))
+    (_, (links, errors)) =
+      tasks.all(interruption.listen, () => run_stages(commands, is_quiet, stall_limit))
     Run { commands, links, errors, entries: Journal.entries() }
   }
 }
 
 // Returns what each link carried, and what each stage wrote to its standard error.
-fn run_stages(commands: [Text], is_quiet: Bool) -> (List<Tail>, List<Tail>) {
+fn run_stages(commands: [Text], is_quiet: Bool, stall_limit: Limit?) -> (List<Tail>, List<Tail>) {
   journal.await_phase(:running)  // No stage starts until signals are being caught.
 
   echo = if is_quiet { none } else { own_stream(:error) }
   var stages = List<Stage>()
   for index, command in commands { stages.push(start_stage(index, commands.size, command)) }
 
-  tasks.all(() => see_through(stages), () => watch_errors(stages, echo))
+  tasks.all(() => see_through(stages, stall_limit), () => watch_errors(stages, echo))
 }
 
 // The pipeline's two ends are the runner's own streams, so a file or a terminal stays one.
@@ -76,17 +80,29 @@ fn Stage.pipe(self, stream: exec.Stream) -> ConnId {
 }
 
 // Returns what each link carried, once every stage has ended and every link has closed.
-fn see_through(stages: [Stage]) -> List<Tail> {
+fn see_through(stages: [Stage], stall_limit: Limit?) -> List<Tail> {
   (links, _) = tasks.cancel_when(
     () => tasks.all(() => relay_links(stages), () => await_exits(stages)),
     () => {
-      interruption.forward_to(stages.map(stage => stage.child.id()))
+      _ = tasks.all(
+        () => interruption.forward_to(stages.map(stage => stage.child.id())),
+        () => if stall_limit is some(limit) { watch_for_stall(stages, limit) },
+      )
       _ = tasks.sleep(forever)  // Returning would cancel the watch on the stages.
     },
   )
 
   Journal.enter(:over)
   links
+}
+
+fn watch_for_stall(stages: [Stage], limit: Limit) {
+  if not watchdog.await_stall(limit) { return }
+
+  // Nothing here waits, so it's all as of one moment.
+  for stage in stages { link.notice_outside_cut(stage.index, stage.outside_output) }
+  Journal.add(Clock.monotonic(), :stalled(Stall { quiet: limit.time, links: Traffic.gauges() }))
+  Journal.enter(:stalled)
 }
 
 fn watch_errors(stages: [Stage], echo: ConnId?) -> List<Tail> {
@@ -131,7 +147,7 @@ fn Stage.await_exit(self) {
     match Exec.wait(@child) {
       :exited(code) => return @record_end(:exited(u8(code)))
       :killed(signal) => return @record_end(:killed(signal))
-      :stopped(19) if Journal.interruption() is not none => {}  // The runner paused it.
+      :stopped(19) if Journal.must_stop() => {}  // The runner paused it.
       :stopped(signal) => record(@index, :stopped(signal))
       :closed | :timed_out | :canceled | :malformed =>
         panic("nothing else waits for a stage, or cancels this wait")

@@ -101,18 +101,27 @@ def kill_group_while_stopped(runner, number):
     os.kill(runner, signal.SIGCONT)
 
 
+# The first stage keeps the run moving until the others are ready.
+def ticker(folder):
+    return f"until [ -e {folder}/quiet ]; do echo; sleep 0.02; done"
+
+
 def check(index, case):
     send, number, writer, parents = case
     folder = f"case{index}"
     os.mkdir(folder)
-    runner = start("--events", *(f"cd {folder}; {stage}" for stage in WRITERS[writer](parents)))
+    stages = [f"cd {folder}; {stage}" for stage in WRITERS[writer](parents)]
+    runner = start("--events", *(["--stall", "1", ticker(folder)] if send == "stall" else []), *stages)
     wait_for(f"{folder}/ready")
     time.sleep(0.2)  # Now nothing is new enough to pass for cleanup.
-    send(runner.pid, number)
+    if send == "stall":
+        open(f"{folder}/quiet", "w").close()
+    else:
+        send(runner.pid, number)
     fate = wait_for(f"{folder}/fate")
     assert fate == f"{number.name}\n", (case, fate)
 
-    report = report_of(runner, -number)
+    report = report_of(runner, 124 if send == "stall" else -number)
     assert "FAILED" not in report and "was stopped" not in report, (case, report)
     for name in os.listdir(folder):
         if name.startswith("trapped"):
@@ -139,5 +148,11 @@ cases += [
 
 # With no link to wait for, the run could be over before the runner has noticed the signal.
 cases += [(kill_group_while_stopped, signal.SIGTERM, "older sibling", ["timeout"])] * 10
+
+# A stalled run is stopped in the same way.
+cases += [
+    ("stall", signal.SIGTERM, draw.choice(list(WRITERS)), parents) for parents in draw.sample(stacks, 24)
+]
+
 with ThreadPoolExecutor(4) as pool:
     list(pool.map(check, range(len(cases)), cases))
