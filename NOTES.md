@@ -91,5 +91,7 @@
 - At a stall no signal has come, so a command doesn't pass for cleanup just for being under 100 ms old.
 - Once a stalled run's stage and its cleanup have ended, whatever still holds its side of a link is a
   daemon. The runner closes that link after 250 ms or more, unless the daemon is still reading what a live
-  stage writes, or the stage's own data may still be on its way. Nor does it wait five seconds for the
-  daemon to close standard error, unless it began with children of its own or is process 1.
+  stage writes, or the stage's own data may still be on its way. If the daemon isn't reading, up to 2 MB
+  of what a live stage writes is discarded first, so that its cleanup can finish.
+- After a stall the runner doesn't wait five seconds for a daemon to close standard error, unless it
+  began with children of its own, is process 1 or was interrupted too.

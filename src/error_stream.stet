@@ -46,7 +46,9 @@ pub fn ErrorStream.watch(self) -> Tail {
 
   if Journal.take_set_aside(@stage) is some(early) { @pass_on(edit heard, early) }
 
-  if Journal.was_terminated(@stage) { @hear_cleanup(edit heard, edit since_cut) }
+  if Journal.was_terminated(@stage) and not Journal.is_cleanup_over() {
+    @hear_cleanup(edit heard, edit since_cut)
+  }
 
   // A daemon that the stage started may hold the stream forever, so take only what's there now.
   rest = read_waiting(@source)

@@ -16,6 +16,10 @@ pub shared port Journal = Recorder {
   interruption,
   has_stalled,
   must_stop,
+  note_left,
+  has_left,
+  note_cleanup_over,
+  is_cleanup_over,
   enter,
   phase,
 }
@@ -29,6 +33,8 @@ pub type Recorder {
   current_phase: Phase = :preparing,
   early_messages: Map<Int, List<u8>> = Map(),  // by stage
   stages_with_own_group: Set<Int> = Set(),
+  stages_that_left: Set<Int> = Set(),
+  has_cleanup_ended: Bool = false,
 }
 
 // A run is `stopping` once its stages have been told to stop, after an interruption or a stall.
@@ -83,6 +89,18 @@ pub fn Recorder.interruption(self) -> SignalKind? { timeline.interruption(@recor
 pub fn Recorder.has_stalled(self) -> Bool { timeline.find_stall(@recorded) is not none }
 
 pub fn Recorder.must_stop(self) -> Bool { @interruption() is not none or @has_stalled() }
+
+// Notes that a stalled run's stage has ended, with all that it ran apart from daemons.
+pub fn Recorder.note_left(edit self, stage: Int) {
+  if @stages_that_left.add(stage) { changed.wake_all() }
+}
+
+pub fn Recorder.has_left(self, stage: Int) -> Bool { @stages_that_left.has(stage) }
+
+// Notes that nothing can still be cleaning up, even where the runner hasn't looked.
+pub fn Recorder.note_cleanup_over(edit self) { @has_cleanup_ended = true }
+
+pub fn Recorder.is_cleanup_over(self) -> Bool { @has_cleanup_ended }
 
 pub fn Recorder.enter(edit self, phase: Phase) {
   @current_phase = phase

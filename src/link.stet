@@ -5,6 +5,7 @@
 // however the kernel schedules the stages.
 import net { ConnId, Net }
 import tasks
+import ./daemons
 import ./error_stream
 import ./journal { Journal, record }
 import ./tail { Tail }
@@ -29,13 +30,14 @@ spec fn accepted_bytes() -> Int {
 
 spec fn output_end_is_recorded(writer: Int) -> Bool {
   any record(stage, event) returned _ {
-    stage == writer and event is :closed_output | :output_cut(_)
+    stage == writer and event is :closed_output | :output_cut(_) | :link_abandoned
   }
 }
 
 spec fn input_end_is_recorded(reader: Int) -> Bool {
   any record(stage, event) returned _ {
-    stage == reader and event is :closed_input | :given_end_of_input
+    (stage == reader and event is :closed_input | :given_end_of_input)
+      or (stage == reader - 1 and event is :link_abandoned)
   }
 }
 
@@ -66,10 +68,15 @@ pub fn Link.relay(self) -> Tail {
   var sent = Tail.new()
 
   // An idle writer has to lose its reader too, since one such as `tail -f` is watching for that.
-  ending = tasks.cancel_when(() => @pump(edit sent), () => @watch_ends())
+  (ending, is_abandoned) = tasks.race(
+    () => tasks.cancel_when(() => @pump(edit sent), () => @watch_ends()),
+    () => daemons.await_abandonment(@writer),
+  )
+
   Traffic.note_flow(@writer, :closing)
   match ending {
     :end_of_output => @pass_on_end()
+    :reader_gone(_) if is_abandoned => @abandon()
     :reader_gone(had_more) => @cut_writer(sent, had_more)
   }
 
@@ -176,6 +183,23 @@ fn Link.pass_on_end(self) {
 
   is_reader_there = Net.peek(@sink) is :quiet
   record(@writer + 1, if is_reader_there { :given_end_of_input } else { :closed_input })
+}
+
+// A writer that's still cleaning up has its output discarded, since a broken pipe would cut that
+// short. The limit is for one that ignores the signal and would write forever.
+fn Link.abandon(self) {
+  var discarded = List<u8>()
+  tasks.cancel_when(
+    () => {
+      while discarded.size <= 2 * largest_pipe_bytes
+        and Net.read(@source, edit discarded, pipe_bytes) is :ok(_) {}
+    },
+    () => {
+      _ = journal.changed.wait_until(forever, () => Journal.has_left(@writer))
+    },
+  )
+
+  record(@writer, :link_abandoned)
 }
 
 fn Link.cut_writer(self, sent: Tail, had_more: Bool) {

@@ -2,6 +2,7 @@
 import exec { ChildId, Exec }
 import tasks
 import unix { Process }
+import ./journal { Journal }
 import ./processes { Id }
 import ./sweep { Request }
 
@@ -9,8 +10,14 @@ import ./sweep { Request }
 const orphan_poll = 20ms
 
 // An orphan doesn't show where it came from. So if there `may_be_strangers`, only those that were
-// `seen` under a stage count.
-pub type Orphans { stages: List<ChildId>, may_be_strangers: Bool, seen: Set<Id> = Set() }
+// `seen` under a stage count. After a stall, `origins` has the stage that each process was seen
+// under.
+pub type Orphans {
+  stages: List<ChildId>,
+  may_be_strangers: Bool,
+  seen: Set<Id> = Set(),
+  origins: Map<Id, Int> = Map(),
+}
 
 // If the system can't do this, there are just no orphans.
 pub fn Orphans.adopt(stages: [ChildId]) -> Orphans {
@@ -21,6 +28,7 @@ pub fn Orphans.adopt(stages: [ChildId]) -> Orphans {
   is_childless = Exec.adopted() is :ok(pids) and pids.is_empty()
   var orphans = Orphans { stages, may_be_strangers: not is_childless or Process.pid() == 1 }
   _ = orphans.survey()
+  if Journal.has_stalled() { orphans.note_departures() }
   orphans
 }
 
@@ -37,11 +45,38 @@ pub fn Orphans.survey(edit self) -> List<Int> {
   own
 }
 
+// Tells the journal which stages have ended, along with every orphan that may be theirs.
+fn Orphans.note_departures(edit self) {
+  have_ended = @stages.map(stage => Exec.has_ended(stage))
+  for index in 0..@stages.size { @note_origin(Exec.pid(@stages[index]), index) }
+
+  var with_orphans = Set<Int>(), are_all_known = true
+  for pid in @survey() {
+    if processes.own_child(pid) is some(orphan) and @origins.get(orphan.id) is some(stage) {
+      with_orphans.add(stage)
+      @note_origin(pid, stage)
+    } else {
+      are_all_known = false
+    }
+  }
+
+  for stage, has_ended in have_ended {
+    if has_ended and are_all_known and not with_orphans.has(stage) { Journal.note_left(stage) }
+  }
+}
+
+fn Orphans.note_origin(edit self, child: Int, stage: Int) {
+  top = processes.own_child(child) else return
+  for process in processes.with_descendants(top) { @origins[process.id] = stage }
+}
+
 // Waits for the stages and their orphans, and signals each orphan that hasn't been `told`.
 pub fn Orphans.see_out(edit self, request: Request, told: [Id]) {
   @seen.extend(told)
   var signaled = Set.of(told), handled = Set<Int>()
   while tasks.sleep(orphan_poll) is :woke {
+    if Journal.has_stalled() { @note_departures() }
+
     // This is asked first, so that the list has the orphans of every stage that counts as ended.
     have_ended = @stages.all(stage => Exec.has_ended(stage))
     pids = @survey()
@@ -57,7 +92,7 @@ pub fn Orphans.see_out(edit self, request: Request, told: [Id]) {
       not pids.is_empty()
     }
 
-    if have_ended and not are_any_left { return }
+    if have_ended and not are_any_left { break }
 
     // If the system won't let processes be looked up, the orphans themselves are still stopped.
     for pid in new {
@@ -66,6 +101,12 @@ pub fn Orphans.see_out(edit self, request: Request, told: [Id]) {
       _ = Exec.signal_adopted(pid, :cont)
     }
   }
+
+  if not Journal.has_stalled() { return }
+  for stage in 0..@stages.size { Journal.note_left(stage) }
+
+  // An orphan can only be missed among strangers, or if a signal to the group came before `adopt`.
+  if not @may_be_strangers and Journal.interruption() is none { Journal.note_cleanup_over() }
 }
 
 fn is_running_outside_group(id: Id, request: Request) -> Bool {

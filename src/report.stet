@@ -53,6 +53,7 @@ fn describe_stage_event(event: StageEvent) -> Text {
     :closed_input => "closed its input"
     :output_cut(:some_undelivered) => "had its output cut, with data still to deliver"
     :output_cut(:nothing | :all_delivered) => "had its output cut"
+    :link_abandoned => "had its output link closed, since a daemon was holding it open"
     :said_broken_pipe => "complained of a broken pipe"
     :stopped(signal) => "was stopped by {status.signal_name(signal)}"
     :ended(ending) => ending.describe()

@@ -16,6 +16,7 @@ pub type StageEvent =
   | given_end_of_input  // The runner closed its input, having passed on all that there was.
   | closed_input
   | output_cut(Written)  // The runner closed its output, since its reader had gone.
+  | link_abandoned       // After a stall, the runner closed its output and the next stage's input.
   | said_broken_pipe
   | stopped(SignalNumber)
   | ended(Status)
@@ -195,7 +196,7 @@ pub fn observe(entries: [Entry], index: Int) -> Observed? {
         seen.status = status
         seen.ended_at = entry.at
       }
-      :started(_) | :closed_output | :closed_input | :stopped(_) => {}
+      :started(_) | :closed_output | :closed_input | :link_abandoned | :stopped(_) => {}
     }
   }
 
