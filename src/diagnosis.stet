@@ -63,7 +63,9 @@ pub fn Verdict.cause(self) -> Int? {
 }
 
 // Such a stage counts as failed, however it then ended.
-fn Observed.was_running_at_stall(self) -> Bool { @stance is not :finished | :left_input_blocked }
+pub fn Observed.was_running_at_stall(self) -> Bool {
+  @stance is not :finished | :left_input_blocked
+}
 
 fn Observed.has_succeeded(self) -> Bool { @status == :exited(0) and not @was_running_at_stall() }
 

@@ -26,14 +26,15 @@ const read_ahead_poll = 10ms
 // `outside_output`.
 pub data ErrorStream { stage: Int, source: ConnId, echo: ConnId?, outside_output: ConnId? }
 
+// `at_stall` is none if the run didn't stall, or the stage had failed or closed the stream by then.
+pub data Messages { in_all: Tail, at_stall: Tail? = none }
+
 // Returns the stage's last messages, once it has closed the stream or the run is over.
-pub fn ErrorStream.watch(self) -> Tail {
+pub fn ErrorStream.watch(self) -> Messages {
   var heard = Tail.new(), since_cut = Tail.new(), chunk = List<u8>()
+  var at_stall: Tail? = none
   while Journal.phase() is not :over {
-    if Journal.take_set_aside(@stage) is some(early) {
-      @pass_on(edit heard, early)
-      continue  // The run may have ended during that wait.
-    }
+    if @catch_up(edit heard, edit at_stall) { continue }  // The run may have ended meanwhile.
 
     chunk.clear()
     match tasks.cancel_on_wake(journal.changed, () => Net.read(@source, edit chunk, pipe_bytes)) {
@@ -44,7 +45,7 @@ pub fn ErrorStream.watch(self) -> Tail {
     }
   }
 
-  if Journal.take_set_aside(@stage) is some(early) { @pass_on(edit heard, early) }
+  while @catch_up(edit heard, edit at_stall) {}
 
   if Journal.was_terminated(@stage) and not Journal.is_cleanup_over() {
     @hear_cleanup(edit heard, edit since_cut)
@@ -54,8 +55,24 @@ pub fn ErrorStream.watch(self) -> Tail {
   rest = read_waiting(@source)
   @judge(edit since_cut, concat([rest, "\n"]))  // The stream's end also ends a number.
   @pass_on(edit heard, rest)
-  heard
+  Messages { in_all: heard, at_stall }
 }
+
+// Passes on the oldest messages that were taken from the pipe for it. Returns false if there are
+// none.
+fn ErrorStream.catch_up(self, edit heard: Tail, edit at_stall: Tail?) -> Bool {
+  if Journal.take_before_stall(@stage) is some(unheard) {
+    @pass_on(edit heard, unheard)
+    at_stall = copy heard
+  } else {
+    @pass_on(edit heard, Journal.take_set_aside(@stage) else return false)
+  }
+
+  true
+}
+
+// Call this at a stall, since the watcher may be held up by the runner's own standard error.
+pub fn mark_stall(stage: Int, source: ConnId) { Journal.mark_stall(stage, read_waiting(source)) }
 
 // A signal to the whole group kills a stage's shell at once, while its command may be cleaning up.
 // Closing the stream would kill that command at its next message.
@@ -123,13 +140,13 @@ fn ErrorStream.pass_on(self, edit heard: Tail, chunk: [u8]) {
 // this sets aside those that come while the runner's own reader is still there.
 fn ErrorStream.read_ahead(self) {
   output = @outside_output else return
-  var early = List<u8>()
-  while early.size < read_ahead_bytes and tasks.sleep(read_ahead_poll) is :woke {
+  var total = 0
+  while total < read_ahead_bytes and tasks.sleep(read_ahead_poll) is :woke {
     if Net.peek(output) is :broken or Journal.phase() is :over { break }
-    early.extend(read_waiting(@source))
+    early = read_waiting(@source)
+    total += early.size
+    if not early.is_empty() { Journal.set_aside(@stage, early) }
   }
-
-  if not early.is_empty() { Journal.set_aside(@stage, early) }
 }
 
 // A phrase may begin in the bytes that came `before`.

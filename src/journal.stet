@@ -8,9 +8,12 @@ pub shared port Journal = Recorder {
   entries,
   is_cut,
   has_complained,
+  has_failed,
   was_terminated,
   set_aside,
   take_set_aside,
+  mark_stall,
+  take_before_stall,
   note_own_group,
   has_own_group,
   interruption,
@@ -32,6 +35,7 @@ pub type Recorder {
   recorded: List<Entry> = [],
   current_phase: Phase = :preparing,
   early_messages: Map<Int, List<u8>> = Map(),  // by stage
+  unheard_at_stall: Map<Int, List<u8>> = Map(),
   stages_with_own_group: Set<Int> = Set(),
   stages_that_left: Set<Int> = Set(),
   has_cleanup_ended: Bool = false,
@@ -58,6 +62,10 @@ pub fn Recorder.has_complained(self, stage: Int) -> Bool {
   @has(stage, event => event is :said_broken_pipe)
 }
 
+pub fn Recorder.has_failed(self, stage: Int) -> Bool {
+  @has(stage, event => event is :ended(status) and status != :exited(0))
+}
+
 // Whether the stage's shell died of SIGHUP, SIGINT, SIGQUIT or SIGTERM.
 pub fn Recorder.was_terminated(self, stage: Int) -> Bool {
   @has(stage, event => event is :ended(:killed(1..=3 | 15)))
@@ -77,6 +85,17 @@ pub fn Recorder.set_aside(edit self, stage: Int, take messages: List<u8>) {
 
 pub fn Recorder.take_set_aside(edit self, stage: Int) -> List<u8>? {
   @early_messages.swap_remove(stage)
+}
+
+// Ends the stage's messages from before the stall with those that are set aside, and then `unread`.
+pub fn Recorder.mark_stall(edit self, stage: Int, unread: [u8]) {
+  @unheard_at_stall[stage] = concat([@take_set_aside(stage) else [], unread])
+  changed.wake_all()
+}
+
+// Returns none unless the stage has been marked since the last call.
+pub fn Recorder.take_before_stall(edit self, stage: Int) -> List<u8>? {
+  @unheard_at_stall.swap_remove(stage)
 }
 
 // Notes that a process under the stage has been seen outside the runner's process group.

@@ -33,7 +33,7 @@ const runner_failed: u8 = 125
 
 fn print_report(run: Run, options: Options) {
   // The last message that was passed on may have left its line unfinished.
-  if not options.quiet and run.errors.any(stream => stream.total > 0) { io.print_error("") }
+  if not options.quiet and run.errors.any(stream => stream.in_all.total > 0) { io.print_error("") }
 
   var text = report.render(run)
   if options.events { text.add("\n{report.render_events(run)}") }

@@ -122,9 +122,18 @@ fn caveat(stage: Observed) -> Str? {
 }
 
 fn Report.messages(self, at: Int) -> Text {
-  lines = excerpt.last_messages(@run.errors[at])
+  lines = @last_messages(at)
   if lines.is_empty() { return "  It printed no error messages.\n" }
   block("Its last error messages:", lines)
+}
+
+// A stalled or waiting stage's cleanup is left out, since it could bury what the stage was doing.
+fn Report.last_messages(self, at: Int) -> List<Text> {
+  if @stages[at].was_running_at_stall() and @run.errors[at].at_stall is some(heard) {
+    return excerpt.last_messages(heard)
+  }
+
+  excerpt.last_messages(@run.errors[at].in_all)
 }
 
 fn Report.input(self, at: Int) -> Text {
@@ -158,7 +167,7 @@ fn Report.consequence(self, at: Int, cause: Int) -> List<Text> {
   }
 
   var lines: List<Text> = ["Stage {at + 1} ({@short_command(at)}) {effect}."]
-  if excerpt.last_messages(@run.errors[at]).last() is some(message) { lines.push("  {message}") }
+  if @last_messages(at).last() is some(message) { lines.push("  {message}") }
   lines
 }
 

@@ -1,3 +1,4 @@
+import ./error_stream { Messages }
 import ./tail { Tail }
 import ./timeline { Entry, StageEvent }
 import ./traffic { Gauge }
@@ -7,6 +8,8 @@ fn tail_of(text: Str) -> Tail {
   stream.add(text)
   stream
 }
+
+fn messages_of(text: Str) -> Messages { Messages { in_all: tail_of(text) } }
 
 // The events are a millisecond apart.
 fn run_of(commands: [Text], links: [Text], errors: [Text], events: [(Int, StageEvent)]) -> Run {
@@ -18,7 +21,7 @@ fn run_of(commands: [Text], links: [Text], errors: [Text], events: [(Int, StageE
   Run {
     commands,
     links: links.map(text => tail_of(text)),
-    errors: errors.map(text => tail_of(text)),
+    errors: errors.map(text => messages_of(text)),
     entries,
   }
 }
@@ -145,7 +148,7 @@ fn run_with(chosen: [List<StageEvent>], is_interrupted: Bool) -> Run {
   Run {
     commands: ["c1", "c2", "c3"],
     links: [tail_of("to 2\n"), tail_of("for 3\n")],
-    errors: [tail_of("from 1\n"), tail_of("from 2\n"), tail_of("from 3\n")],
+    errors: [messages_of("from 1\n"), messages_of("from 2\n"), messages_of("from 3\n")],
     entries,
   }
 }
@@ -210,7 +213,7 @@ fn stalled_run(flows: [Flow], endings: [status.Status]) -> Run {
   Run {
     commands: List.filled_by(endings.size, stage => "c{stage + 1}"),
     links: flows.map(_ => tail_of("row\n")),
-    errors: List.filled_by(endings.size, stage => tail_of("from {stage + 1}\n")),
+    errors: List.filled_by(endings.size, stage => messages_of("from {stage + 1}\n")),
     entries,
   }
 }

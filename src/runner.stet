@@ -4,7 +4,7 @@ import net { ConnId }
 import sockets { Sockets }
 import system
 import tasks
-import ./error_stream { ErrorStream }
+import ./error_stream { ErrorStream, Messages }
 import ./interruption
 import ./journal { Journal, Recorder, record }
 import ./link { Link }
@@ -33,7 +33,11 @@ pub fn run_pipeline(commands: [Text], is_quiet: Bool, stall_limit: Limit?) -> Ru
 }
 
 // Returns what each link carried, and what each stage wrote to its standard error.
-fn run_stages(commands: [Text], is_quiet: Bool, stall_limit: Limit?) -> (List<Tail>, List<Tail>) {
+fn run_stages(
+  commands: [Text],
+  is_quiet: Bool,
+  stall_limit: Limit?,
+) -> (List<Tail>, List<Messages>) {
   journal.await_phase(:running)  // No stage starts until signals are being caught.
 
   echo = if is_quiet { none } else { own_stream(:error) }
@@ -100,12 +104,18 @@ fn watch_for_stall(stages: [Stage], limit: Limit) {
   if not watchdog.await_stall(limit) { return }
 
   // Nothing here waits, so it's all as of one moment.
-  for stage in stages { link.notice_outside_cut(stage.index, stage.outside_output) }
+  for stage in stages {
+    // A stage that has failed may have an unread complaint, which its watcher still has to judge.
+    if Journal.has_failed(stage.index) { continue }
+    link.notice_outside_cut(stage.index, stage.outside_output)
+    error_stream.mark_stall(stage.index, stage.pipe(:error))
+  }
+
   Journal.add(Clock.monotonic(), :stalled(Stall { quiet: limit.time, links: Traffic.gauges() }))
   Journal.enter(:stalled)
 }
 
-fn watch_errors(stages: [Stage], echo: ConnId?) -> List<Tail> {
+fn watch_errors(stages: [Stage], echo: ConnId?) -> List<Messages> {
   tasks.map_index(stages.size, index => stages[index].error_stream(echo).watch())
 }
 

@@ -61,3 +61,17 @@ says 'Stage 2 (cat) was waiting for input from stage 1.'
 # A pipe that's just full isn't backed up.
 run 124 -q --stall 0.5 'head -c 65536 /dev/zero; sleep 20' 'sleep 20'
 verdict 2 'waiting for input'
+
+# Cleanup's messages are passed on, but don't bury those from before the stall.
+noisy="trap 'seq -f tidying%g 2000 >&2; exit 1' TERM"
+run 124 --stall 0.5 "$noisy; echo locking >&2; sleep 20" "$noisy; echo reading >&2; cat"
+says '| locking'
+says '| reading'
+says tidying2000
+never_says '| tidying'
+
+# That holds for messages that the runner hadn't read yet, as nobody was reading its own.
+late() { echo "$noisy; sleep 0.2; echo first >&2; sleep 0.2; echo $1 >&2; sleep 20"; }
+"$PROGRAM" --stall 1.5 'yes >&2' "$(late middle)" "$(late last)" 2>&1 > out | { sleep 3; tail -n 40 > err; }
+says '| middle'
+says '| last'
