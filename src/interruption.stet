@@ -20,7 +20,11 @@ const group_lag = 20ms
 pub fn listen() {
   (_, received) = sockets.until_signal([:int, :term, :hup, :quit], forever, () => {
     Journal.enter(:running)
-    journal.await_phase(:over)
+
+    // A stalled run is owed its report, even if it's interrupted while its last messages are read.
+    _ = journal.changed.wait_until(forever, () => {
+      Journal.phase() is :drained or (Journal.phase() is :over and not Journal.has_stalled())
+    })
   })
 
   if received is some(signal) { Journal.add(Clock.monotonic(), :interrupted(signal)) }

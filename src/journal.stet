@@ -42,7 +42,8 @@ pub type Recorder {
 }
 
 // A run is `stopping` once its stages have been told to stop, after an interruption or a stall.
-pub type Phase = preparing | running | stalled | stopping | over
+// It's `drained` once their last messages have been read.
+pub type Phase = preparing | running | stalled | stopping | over | drained
 
 pub fn Recorder.new() -> Recorder { Recorder { began: Clock.monotonic() } }
 

@@ -44,7 +44,9 @@ fn run_stages(
   var stages = List<Stage>()
   for index, command in commands { stages.push(start_stage(index, commands.size, command)) }
 
-  tasks.all(() => see_through(stages, stall_limit), () => watch_errors(stages, echo))
+  streams = tasks.all(() => see_through(stages, stall_limit), () => watch_errors(stages, echo))
+  Journal.enter(:drained)
+  streams
 }
 
 // The pipeline's two ends are the runner's own streams, so a file or a terminal stays one.

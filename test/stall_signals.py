@@ -4,7 +4,7 @@ import os
 import signal
 import time
 
-from signal_helpers import report_of, start, wait_for
+from signal_helpers import is_running, report_of, start, wait_for
 
 # An interruption cancels the limit, however long the cleanup is quiet.
 runner = start("-q", "--stall", "1.5", "sleep 0.5; kill -TERM $PPID; sleep 20",
@@ -25,6 +25,16 @@ for number in signal.SIGTERM, signal.SIGHUP, signal.SIGINT, signal.SIGQUIT:
     assert report.startswith("whichstage: the pipeline stalled at stage 1."), report
     assert "waiting for input" in report and "interrupted" not in report, report
     assert not os.path.exists("sent"), "the cleanup was cut short"
+
+# There's still a report if the stages have ended by then, and only their messages are held up.
+runner = start("--stall", "0.5", "echo $$ > pid; exec yes >&2")
+pid, deadline = int(wait_for("pid")), time.monotonic() + 20
+while is_running(pid):
+    assert time.monotonic() < deadline, "the stage is still running"
+    time.sleep(0.05)
+time.sleep(0.5)
+runner.terminate()
+assert "the pipeline stalled at stage 1." in report_of(runner, -signal.SIGTERM)
 
 # A suspension doesn't count, whether or not the stages are suspended too.
 for send in os.kill, os.killpg:
