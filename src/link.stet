@@ -28,6 +28,8 @@ spec fn accepted_bytes() -> Int {
   Net.write_some.calls.sum(call => if call.result is some(:sent(count)) { count } else { 0 })
 }
 
+spec fn noted_bytes() -> Int { Traffic.note_write.calls.sum(call => call.args.accepted) }
+
 spec fn output_end_is_recorded(writer: Int) -> Bool {
   any record(stage, event) returned _ {
     stage == writer and event is :closed_output | :output_cut(_) | :link_abandoned
@@ -153,9 +155,13 @@ fn Link.send(self, bytes: [u8]) -> Int {
   claim before Net.write_some(to, rest) { to == @sink and rest == bytes[accepted_bytes()..] }
   claim never uses Net.write except [Net.write_some]
 
+  // Every byte is noted before the link waits for more room, or it could be missed at a stall.
+  claim noted_bytes() == result
+  claim before Net.wait_for_any(_, _) { noted_bytes() == accepted_bytes() }
+
   var accepted = 0
   loop {
-    invariant accepted == accepted_bytes()
+    invariant accepted == accepted_bytes() == noted_bytes()
 
     // Otherwise a run could be stopped as stalled just after a byte had passed.
     if Journal.phase() is :stalled { journal.await_phase(:stopping) }

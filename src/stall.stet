@@ -1,5 +1,5 @@
 // How the links stood when a run stalled, and what that says about each stage.
-import ./diagnosis { Stance }
+import ./diagnosis { Observed, Stance }
 import ./status { Status }
 import ./traffic { Flow, Gauge }
 
@@ -51,4 +51,33 @@ pub fn Stall.stance(self, stage: Int, ending: Status?, at: Duration) -> Stance {
   if not is_running { return :finished }
   if output?.flow is some(:backed_up) { return :waiting_for_reader }
   if input is some(:open) { :waiting_for_input } else { :stalled(at) }
+}
+
+// Whether each stage was judged by this stall, given how it had ended by then. A link that's still
+// open can't have been cut.
+spec fn were_judged(stages: [Observed], stall: Stall, endings: [Status?], time: Duration) -> Bool {
+  stages.size == endings.size == stall.links.size + 1 and every at, stage in stages {
+    stage.stance == stall.stance(at, endings[at], time)
+      and (endings[at] is none or endings[at] == stage.status)
+      and (stage.output == :never_cut or not has_flow(stall, at, :open))
+  }
+}
+
+pub proof fn stall_has_cause(stages: [Observed], stall: Stall, endings: [Status?], time: Duration) {
+  require were_judged(stages, stall, endings, time)
+
+  // A waiting stage is never a cause.
+  claim every at, stage in stages {
+    if stage.stance is :waiting_for_reader | :waiting_for_input {
+      not diagnosis.diagnose(stages)[at].is_cause()
+    }
+  }
+
+  // If any stage or link was unfinished, the run fails and has a cause.
+  claim if any at in 0..stages.size {
+    endings[at] is none or has_flow(stall, at, :open) or has_flow(stall, at, :backed_up)
+  } {
+    diagnosis.exit_code(stages) != 0
+      and not diagnosis.causes(stages, diagnosis.diagnose(stages)).is_empty()
+  }
 }
