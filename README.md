@@ -34,10 +34,11 @@ The report goes to standard error, and only when the pipeline fails.
 | `-q`, `--quiet` | Don't pass on the stages' error messages as they come. |
 | `-a`, `--always` | Print the report even if the pipeline succeeds. |
 | `-e`, `--events` | End the report with every end of input, closed pipe, signal and exit, in order. |
+| `--stall SECONDS` | Stop if nothing moves for that long (0.1 to 86400), and say which stage held it up. |
 
 The exit code is the likely culprit's, as a shell would give it. It's 0 if the only trouble was a
-reader that left early, as in `whichstage yes 'head -n 1'`. It's 2 for a wrong command line, and 125
-if a stage's shell couldn't be started.
+reader that left early, as in `whichstage yes 'head -n 1'`. It's 124 if the first cause is a stall, 2
+for a wrong command line, and 125 if a stage's shell couldn't be started.
 
 ## Stopping a run
 
@@ -64,7 +65,53 @@ have left that group. Those in it don't get it twice, unless they're recent. But
 - A daemon is stopped too if its parent was still under a stage about 100 ms before, since the signal
   may be what ended that parent. Finding such commands needs Linux's `/proc/PID/task/TID/children`.
 
-The keyboard's signals, such as Ctrl-C, aren't passed on. So they only reach the runner's own group.
+The keyboard's signals, such as Ctrl-C, are passed on as SIGTERM within the same limits, but only to the
+processes outside the runner's group. So a command in the group that ignores them, as one that a shell
+starts with `&` does, isn't stopped, and may see its input end.
+
+## When a pipeline hangs
+
+With `--stall SECONDS`, a run stalls when for that long no byte has passed along any link, no link has
+closed and no stage has ended. Error messages aren't progress, and time for which the runner is
+suspended doesn't count. The runner then stops the stages as for SIGTERM, waits for their cleanup,
+reports, and exits with the first cause's code. It doesn't wait for a link that only a daemon holds open.
+
+    $ whichstage -q --stall 0.5 'echo row; sleep 20' cat
+    row
+    whichstage: the pipeline stalled at stage 1.
+
+    Likely culprit: stage 1 (echo row; sleep 20)
+      It was killed by SIGTERM after 0.547s.
+      Nothing had moved for 0.500s when the run stalled.
+      It printed no error messages.
+      What followed from it:
+        Stage 2 (cat) was waiting for input from stage 1.
+
+    Stage  Command             Ending                 Verdict            Bytes to next
+    1      echo row; sleep 20  was killed by SIGTERM  STALLED                        4
+    2      cat                 was killed by SIGTERM  waiting for input              -
+
+A link is *backed up* if the runner has data that the reader's pipe won't accept. Each stage that's
+running at the stall gets the first verdict that fits, however it then ends:
+1. `waiting for its reader`, if its output link is backed up.
+2. `waiting for input`, if its input link is open and not backed up.
+3. `STALLED`.
+
+A stage that exited with 0 counts as running while something it left behind holds one of its links open.
+These stages' messages are shown as they were at the stall, and a waiting one follows from the same
+cause as the neighbor it waits for. The other stages are judged as below, with these counting as failed.
+A stalled stage ranks as a blamed one that ended at the stall, so an earlier failure can still be the
+culprit. Ties go to the stage nearest the end.
+
+An interruption before the stall cancels the limit. One after it changes no verdict and isn't passed on,
+and the runner reports and ends by that signal.
+
+The runner only sees the links, which sets two limits:
+- **Some healthy runs look like stalls.** That goes for quiet work such as sorting, for reading what's
+  already in a pipe, and for using or waiting on the runner's own input, output or standard error. So
+  make SECONDS longer than any of those takes.
+- **A hung stage with room in its input pipe looks as if it's waiting for input.** The report then names
+  a stage before it.
 
 ## How it decides
 
@@ -122,41 +169,49 @@ wrong in both directions:
 
 An *ordinary error* is an exit code other than 0, 126, 127 and 129 to 159. A stage *showed a broken
 pipe* if its output was cut, and it then died of SIGPIPE, or complained and ended with an ordinary
-error or a crash.
+error or a crash. What's said of how a stage ended leaves out any that was running at a stall, which
+counts as failed.
 
 **The diagnosis** is proved for any pipeline, given what was observed of each stage
 (src/diagnosis.stet):
 - A stage killed by a broken pipe is never blamed when its reader finished successfully, or when its
   output is a socket.
-- A failure is only put down to another stage if every link between them had a closed pipe, or every
-  link had an end of input. Each stage in between is put down to the same cause. A chain of lost
-  readers never passes through a stage that succeeded.
+- A failure is only put down to another stage if every link between them had a closed pipe or a
+  waiting writer, or every link had an end of input or a waiting reader. Each stage in between is put
+  down to the same cause. A chain of lost readers never passes through a stage that succeeded.
 - A stage with a failure of its own is blamed, or listed as interrupted if it was. That covers every
   missing command and every kill from outside, unless it looks like a crash, a SIGPIPE or an ordinary
   error, as a real-time signal does under a shell. It also covers an ordinary error or a crash that
   showed no broken pipe, if neither side can explain it: its input hadn't ended or all the stages
   before it succeeded, and its output hadn't been cut after it wrote or its reader succeeded.
-- A stage that showed a broken pipe is never a cause.
+- A stage that showed a broken pipe is never blamed. It's only listed as a cause if something that it
+  left behind was blocking its input at a stall.
 - A stage isn't blamed for an ordinary error or a crash after the end of input that a cause cut off.
 - A stage that had written, and exited with an ordinary error after the cut, lost its reader, unless
   it was interrupted, or that reader succeeded or was excused because its own reader left on purpose.
   No other stage is said to have lost its reader unless it showed a broken pipe.
 - Each cause is listed once, in the order above. A stage whose output was cut is never listed ahead
-  of a blamed stage further down the pipeline.
-- The exit code is the first cause's, as a shell would give it. It's 0 exactly when each stage
-  succeeded or showed a broken pipe.
+  of a blamed or stalled stage further down the pipeline.
+- The exit code is the first cause's, as a shell would give it, or 124 if that's a stall. It's 0 exactly
+  when each stage succeeded, or showed a broken pipe and left nothing blocking its input at a stall.
+
+**The verdicts at a stall** are proved to follow the three rules above, given how the links stood
+(src/stall.stet). If any stage was running or any link was open, the run fails and has a cause, and no
+waiting stage is a cause. That takes on trust that a link which is still open hasn't been cut.
 
 **What's observed of a stage** is proved to match the recorded events (src/timeline.stet). An end of
-input or a cut counts exactly when it was recorded before the stage's exit, and a complaint exactly
-when it was recorded after such a cut. The status and its time are the recorded ones.
+input or a cut counts exactly when it was recorded before the stage's exit and any stall, and a
+complaint exactly when it was recorded after such a cut. For a stalled stage, any cut by the time of the
+stall counts. No stage of a stalled run counts as interrupted. The status and its time are the recorded
+ones.
 
 **The runner** is proved to do these things, whatever the system answers (src/link.stet,
 src/tail.stet, src/journal.stet, src/runner.stet and src/main.stet):
-- The stages on a valid command line are all handed to the runner, once.
+- The stages on a valid command line are all handed to the runner, once, with any limit from `--stall`.
 - Recording an event adds it to the end of the timeline, under the stage that it was recorded for.
 - A link writes just what it read, in order, and reads no more until all of that has been accepted.
 - A link's count is the sum of what the reader's pipe accepted, and the data that it keeps for the
-  report is the end of those bytes.
+  report is the end of those bytes. It notes each of them as progress before it waits for more room.
 - A link closes neither pipe until it has recorded why, and has closed both when it finishes. It
   records an end of input only after the writer's output has ended.
 - A stage's exit is recorded with the status that the system gave, and no sleep or wait on a pipe
@@ -181,5 +236,7 @@ ends, or that it never panics. That every stage has ended before the diagnosis i
 - passing on the stages' messages (and slow/ tries a reader that stalls for a minute)
 - catching signals, finding the processes to pass them on to, and that each is told before its input ends
 - leaving cleanup, daemons and other programs' processes alone, and waiting for cleanup
+- when a run stalls: never within SECONDS of a byte, nor for time suspended, nor after an interruption
+- how the links and messages stood at a stall, and giving up on links that only daemons hold
 - carrying on when the system refuses a signal, which is tried on a fake
 - the report's wording, and that it agrees with the diagnosis
