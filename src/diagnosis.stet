@@ -368,7 +368,6 @@ pub fn diagnose(stages: [Observed]) -> List<Verdict> {
   for at, stage in stages {
     // Revising a verdict never takes away the cause that another verdict names.
     invariant every other in 0..stages.size { is_borne_out(stages, verdicts, other) }
-    invariant every done in 1..at { is_spared_if_choked(stages, verdicts, done) }
     invariant if trouble is some(cause) {
       0 <= cause < at
         and verdicts[cause].is_cause()

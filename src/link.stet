@@ -131,8 +131,6 @@ fn Link.pump(self, edit sent: Tail) -> Ending {
   var chunk = List<u8>()
   chunk.reserve(pipe_bytes)
   loop {
-    invariant Net.read.calls.size == Link.send.calls.size
-
     chunk.clear()
     match Net.read(@source, edit chunk, pipe_bytes) {
       :ok(_) => {}

@@ -160,6 +160,7 @@ pub fn observe(entries: [Entry], index: Int) -> Observed? {
 
   var seen = Observed { status: :exited(0) }, has_ended = false, has_stalled = false
   for done, entry in entries {
+    // What has been seen so far is what the claims ask for, of the entries that are done.
     invariant has_ended == has_ended_before(entries, index, done)
     invariant has_stalled == has_stalled_before(entries, done)
     invariant ending_before(entries, index, done) == if has_ended { seen.status } else { none }
