@@ -64,8 +64,8 @@
   recent one, and the runner doesn't wait for those that the stages leave behind there.
 - The signal is passed on 20 ms after it comes, since `timeout` signals the group just after the runner.
 - The processes under the stages are paused by SIGSTOP while the signal is sent, and then get SIGCONT.
-  So `--events` doesn't list a SIGSTOP that comes after an interruption. With thousands of processes
-  the pause can outlast 200 ms, and a second SIGINT during it may leave some of them stopped.
+  So `--events` doesn't list a SIGSTOP that comes after an interruption or a stall. With thousands of
+  processes the pause can outlast 200 ms, and a second SIGINT during it may leave some of them stopped.
 - A process that had the signal with the runner's whole group, as from `timeout`, isn't sent it again,
   unless it's recent. To find that out, the runner keeps two idle shells in its group during a run.
 - While a run lasts, the runner looks at what's under the stages every 50 ms, or less often if they

@@ -93,6 +93,9 @@ fn Report.cause_section(self, at: Int, is_first: Bool) -> Text {
   if @verdicts[at] is :stalled | :left_input_blocked and @stall is some(found) {
     section.add("  Nothing had moved for {seconds(found.quiet)} when the run stalled.\n")
     if found.input(at) is some(flow) { section.add("  {describe_stalled_input(flow)}\n") }
+    if stage.stance is :stalled(time) and stage.ended_at < time {
+      section.add("  Something that it left behind was holding one of its links open.\n")
+    }
   } else if caveat(stage) is some(sentence) {
     section.add("  {sentence}\n")
   }

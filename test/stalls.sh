@@ -46,6 +46,7 @@ says 'Separate failure, which nothing connects to the above: stage 1'
 # A stage counts as running while something it left behind holds a link, but not for its data alone.
 run 124 -q --stall 0.5 'sleep 5 & echo a' cat
 prints a
+says 'Something that it left behind was holding one of its links open.'
 says 'the pipeline stalled at stage 1.'
 
 run 124 -q --stall 0.5 'sleep 5 & head -c 100000 /dev/zero' 'sleep 20'
