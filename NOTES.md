@@ -1,11 +1,7 @@
 # Notes
 
 ## Open questions
-- **Who is named if a stage lost its reader, and something that it left behind then blocks its input?**
-  It didn't exit with 0, so it doesn't count as running, and if its reader left on purpose the old rules
-  excuse it. That would leave a stalled run with no cause, against rule 12, but calling it `STALLED`
-  would blame it, against rule 1. So the report puts the stall down to what it left behind, with code
-  124, and ranks that after every blamed or stalled stage.
+None.
 
 ## Rules that must always hold
 1. A stage killed by a broken pipe is never blamed when its reader finished successfully.
@@ -31,6 +27,7 @@
 11. A run is never stopped as stalled if a byte passed along a link within the last SECONDS.
 12. A stalled run never looks successful, and always names a cause. A waiting stage is never that cause.
 13. Stopping a stalled run keeps every rule for stopping a run.
+14. A code is only ever allowed for the stage that I gave it for.
 
 ## Other rules
 - Each stage is run by `/bin/sh -c`. A `|` inside one is that stage's own business, and isn't watched.
@@ -83,7 +80,10 @@
 - A stall is noticed up to 20 ms late, or 2% of SECONDS if that's more, to at most 200 ms. A suspension
   that's shorter than that may count as quiet time. A runner that's starved of CPU notices later.
 - Nothing is passed along a link from the stall until the stages have been told to stop.
-- A stage that exited with 0 isn't running just because data that it wrote is still in its pipe.
+- A stage that succeeded isn't running just because data that it wrote is still in its pipe.
+- If a stage showed a broken pipe after its reader left on purpose, and something that it left behind
+  then blocks its input, the report names what it left behind, so that rules 1 and 12 both hold. That
+  cause has code 124, and ranks after every blamed or stalled stage.
 - A stalled or waiting stage hasn't finished successfully, as rule 1 means that, whatever its exit code.
 - A stalled stage whose output had been cut by the stall's time ranks with the blamed stages that were cut.
 - An interruption after the stall leaves the headline as it is. Only `--events` lists it.
@@ -95,3 +95,11 @@
   of what a live stage writes is discarded first, so that its cleanup can finish.
 - After a stall the runner doesn't wait five seconds for a daemon to close standard error, unless it
   began with children of its own, is process 1 or was interrupted too.
+
+### Allowed codes
+- A stage that exits with a code that `--ok` gave it has succeeded, in every rule here, just as if it had
+  exited with 0. So it counts as running at a stall while something it left behind holds one of its links.
+- A stage that was running at a stall stays stalled or waiting if it then exits with an allowed code, by
+  rule 12. An interrupted run still ends by its signal.
+- Only the table says `(allowed)`, and it does so whatever the stage's verdict.
+- A number in `--ok` may have leading zeros, and is still decimal.
