@@ -67,7 +67,7 @@ pub fn Observed.was_running_at_stall(self) -> Bool {
   @stance is not :finished | :left_input_blocked
 }
 
-fn Observed.has_succeeded(self) -> Bool { @status == :exited(0) and not @was_running_at_stall() }
+fn Observed.has_succeeded(self) -> Bool { @status.is_success() and not @was_running_at_stall() }
 
 fn Observed.hit_closed_output(self) -> Bool {
   if @output is :never_cut { return false }
@@ -120,7 +120,9 @@ spec fn ended_in_time(stage: Observed) -> Bool {
   stage.stance is not :stalled(_) | :waiting_for_reader | :waiting_for_input
 }
 
-spec fn ended_well(stage: Observed) -> Bool { ended_in_time(stage) and stage.status == :exited(0) }
+spec fn ended_well(stage: Observed) -> Bool {
+  ended_in_time(stage) and stage.status is :exited(0) | :allowed(_)
+}
 
 // Whether the stage, or something that it left behind, was caught up in a stall.
 pub spec fn was_stuck(stage: Observed) -> Bool {

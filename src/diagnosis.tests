@@ -148,3 +148,23 @@ test "a stalled stage is ranked by whether its output was cut, as a blamed one i
   stages = [stalled, Observed { ..failed, output: cut }, Observed { ..stalled, output: cut }, fine]
   expect causes(stages, diagnose(stages)) == [0, 2, 1]
 }
+
+const no_match = Observed { status: :allowed(1), was_given_end_of_input: true }
+
+test "a stage with an allowed code has succeeded, for its neighbors too" {
+  expect diagnose([piped, no_match, fine_at_end]) == [:reader_left, :succeeded, :succeeded]
+  expect exit_code([piped, no_match, fine_at_end]) == 0
+  expect diagnose([fine, no_match, failed_at_end]) == [:succeeded, :succeeded, :blamed]
+  expect diagnose([failed, no_match, failed_at_end]) == [:blamed, :passed_on(0), :choked(0)]
+}
+
+test "an allowed code is judged just as 0 is" (stages: List<Observed>) {
+  with_zeros = stages.map(stage => {
+    if stage.status is :allowed(_) { Observed { ..stage, status: :exited(0) } } else { stage }
+  })
+
+  verdicts = diagnose(stages)
+  expect verdicts == diagnose(with_zeros)
+  expect causes(stages, verdicts) == causes(with_zeros, verdicts)
+  expect exit_code(stages) == exit_code(with_zeros)
+}

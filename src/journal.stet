@@ -64,7 +64,7 @@ pub fn Recorder.has_complained(self, stage: Int) -> Bool {
 }
 
 pub fn Recorder.has_failed(self, stage: Int) -> Bool {
-  @has(stage, event => event is :ended(status) and status != :exited(0))
+  @has(stage, event => event is :ended(status) and not status.is_success())
 }
 
 // Whether the stage's shell died of SIGHUP, SIGINT, SIGQUIT or SIGTERM.

@@ -178,10 +178,11 @@ fn Report.stage_table(self) -> Text {
   var rows: List<List<Text>> = [["Stage", "Command", "Ending", "Verdict", "Bytes to next"]]
   for at, stage in @stages {
     passed = if @run.links.get(at) is some(link) { link.total.with_commas() } else { "-" }
+    remark = if stage.status is :allowed(_) { " (allowed)" } else { "" }
     rows.push([
       "{at + 1}",
       @short_command(at),
-      stage.status.describe(),
+      stage.status.describe() + remark,
       label(@verdicts[at]),
       passed,
     ])

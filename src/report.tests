@@ -256,3 +256,25 @@ test "a stalled stage's section says what had become of its input" {
   expect sections[1].starts_with("Likely culprit: stage 2") and sections[1].contains(sentence)
   expect sections[2].starts_with("Separate failure") and not sections[2].contains("input")
 }
+
+test "an allowed code is marked in the table, but not among the events" {
+  events: List<(Int, StageEvent)> = [(0, :ended(:allowed(1))), (1, :ended(:exited(0)))]
+  run = run_of(["grep", "wc"], [""], ["", ""], events)
+  expect render_events(run).contains("stage 1 exited with 1\n")
+  expect render(run) == """
+    whichstage: the pipeline succeeded.
+
+    Stage  Command  Ending                   Verdict  Bytes to next
+    1      grep     exited with 1 (allowed)  ok                   0
+    2      wc       exited with 0            ok                   -
+
+    """
+}
+
+test "an allowed code doesn't undo a stall" {
+  report = render(stalled_run([:open], [:allowed(1), :allowed(2)]))
+  expect report.starts_with("whichstage: the pipeline stalled at stage 1.")
+  expect report.contains("It exited with 1 after 3.000s.")
+  expect report.contains("exited with 1 (allowed)  STALLED")
+  expect report.contains("exited with 2 (allowed)  waiting for input")
+}

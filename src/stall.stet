@@ -19,7 +19,7 @@ spec fn counts_as_running(stall: Stall, stage: Int, ending: Status?) -> Bool {
   holds_input = has_flow(stall, stage - 1, :open) or has_flow(stall, stage - 1, :backed_up)
   holds_output = has_flow(stall, stage, :open)
     or (has_flow(stall, stage, :backed_up) and stall.links[stage].has_writer)
-  ending is none or (ending is some(:exited(0)) and (holds_input or holds_output))
+  ending is none or (ending is some(:exited(0) | :allowed(_)) and (holds_input or holds_output))
 }
 
 // `ending` is none if the stage's shell was still there at the stall, which came `at` that time.
@@ -40,7 +40,7 @@ pub fn Stall.stance(self, stage: Int, ending: Status?, at: Duration) -> Stance {
     }
 
   input = @input(stage)
-  if ending is some(status) and status != :exited(0) {
+  if ending is some(status) and not status.is_success() {
     return if input is some(:backed_up) { :left_input_blocked } else { :finished }
   }
 

@@ -31,3 +31,9 @@ test "a stage that failed isn't running, whatever it left behind" {
   expect between(:open, each(Flow.all), Status.exited(3)) == :finished
   expect between(:backed_up, :cut, Status.killed(13)) == :left_input_blocked
 }
+
+test "a stage with an allowed code stands as one that exited with 0 does" {
+  (input, output, has_writer) = (each(Flow.all), each(Flow.all), each(false, true))
+  expect between(input, output, Status.allowed(1), has_writer)
+    == between(input, output, success, has_writer)
+}

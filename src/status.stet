@@ -1,7 +1,12 @@
 // How a stage's process ended, and what that alone says about why.
 import unix { SignalKind }
 
-pub type Status = exited(u8) | killed(SignalNumber)
+pub type Status =
+  | exited(u8)
+  | allowed(AllowedCode)  // It exited with a code that the user allowed for this stage.
+  | killed(SignalNumber)
+
+pub type AllowedCode = u8 where 1 <= it <= 125
 pub type SignalNumber = Int where 1 <= it <= 64
 
 pub type Symptom =
@@ -13,7 +18,7 @@ pub type Symptom =
 
 // Stages run under a shell, which reports a command that signal N killed as the exit code 128 + N.
 pub table symptom(status: Status) -> Symptom {
-  :exited(0)                         => :success
+  :exited(0) or :allowed(_)          => :success
   :killed(13) or :exited(141)        => :broken_pipe
   :killed(4..=8) or :killed(11)      => :crash  // ILL, TRAP, ABRT, BUS, FPE and SEGV
   :exited(132..=136) or :exited(139) => :crash
@@ -22,14 +27,18 @@ pub table symptom(status: Status) -> Symptom {
   :exited(_)                         => :error
 }
 
+pub fn Status.is_success(self) -> Bool { symptom(self) is :success }
+
 // Returns the code that a shell would report.
 pub fn Status.exit_code(self) -> u8 {
   claim (result == 0) == (self == :exited(0))
   claim if self is :exited(code) { result == code }
+  claim if self is :allowed(code) { result == code }
   claim if self is :killed(signal) { result == 128 + signal }
 
   match self {
     :exited(code) => code
+    :allowed(code) => code
     :killed(signal) => u8(128 + signal)
   }
 }
@@ -44,6 +53,7 @@ pub fn Status.describe(self) -> Text {
   match self {
     :exited(code) if 129 <= code <= 159 => "exited with {code} ({signal_name(Int(code) - 128)})"
     :exited(code) => "exited with {code}"
+    :allowed(code) => "exited with {code}"
     :killed(signal) => "was killed by {signal_name(signal)}"
   }
 }
