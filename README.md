@@ -35,10 +35,32 @@ The report goes to standard error, and only when the pipeline fails.
 | `-a`, `--always` | Print the report even if the pipeline succeeds. |
 | `-e`, `--events` | End the report with every end of input, closed pipe, signal and exit, in order. |
 | `--stall SECONDS` | Stop if nothing moves for that long (0.1 to 86400), and say which stage held it up. |
+| `--ok STAGE=CODES` | Count these exit codes as success for that stage, as in `--ok 2=1` or `--ok 3=1,24`. |
 
 The exit code is the likely culprit's, as a shell would give it. It's 0 if the only trouble was a
 reader that left early, as in `whichstage yes 'head -n 1'`. It's 124 if the first cause is a stall, 2
 for a wrong command line, and 125 if a stage's shell couldn't be started.
+
+## Allowing an exit code
+
+Some commands exit with an error code when nothing is wrong, as `grep` does with 1 if no line matches.
+`--ok` allows such a code without hiding the command's real errors:
+
+    $ whichstage -a --ok 2=1 'echo started' 'grep ERROR' 'wc -l'
+    0
+    whichstage: the pipeline succeeded.
+
+    Stage  Command       Ending                   Verdict  Bytes to next
+    1      echo started  exited with 0            ok                   8
+    2      grep ERROR    exited with 1 (allowed)  ok                   0
+    3      wc -l         exited with 0            ok                   -
+
+STAGE counts from 1, and CODES is one or more numbers from 1 to 125, with commas between them. The option
+may be repeated, and a stage's codes add up. Any other form, or a stage that the pipeline doesn't have,
+is a wrong command line.
+
+A stage that exits with one of its codes has succeeded, as one that exits with 0 has. Any other code is
+judged as usual, and so is the same code from another stage. A stalled or interrupted run still fails.
 
 ## Stopping a run
 
@@ -97,7 +119,7 @@ running at the stall gets the first verdict that fits, however it then ends:
 2. `waiting for input`, if its input link is open and not backed up.
 3. `STALLED`.
 
-A stage that exited with 0 counts as running while something it left behind holds one of its links open.
+A stage that succeeded counts as running while something it left behind holds one of its links open.
 These stages' messages are shown as they were at the stall, and a waiting one follows from the same
 cause as the neighbor it waits for. The other stages are judged as below, with these counting as failed.
 A stalled stage ranks as a blamed one that ended at the stall, so an earlier failure can still be the

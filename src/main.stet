@@ -1,6 +1,7 @@
 import cli
 import io
 import sockets { Signals }
+import ./allowance { Allowance }
 import ./diagnosis
 import ./report
 import ./run { Run }
@@ -16,14 +17,18 @@ data Options {
   always: Bool,            // print the report even if the pipeline succeeds
   events: Bool,            // end the report with a list of every event
   stall: watchdog.Limit?,  // stop if nothing moves for this long, and say which stage held it up
+  ok: List<Allowance>,     // count these exit codes as success for that stage, as in 2=1 or 3=1,24
 }
+  where ok.all(given => given.stage < stages.size),
+    "--ok names a stage that the pipeline doesn't have"
 
 Options is cli.Cli {
   stages as "STAGE",
   quiet as "-q --quiet",
   always as "-a --always",
   events as "-e --events",
-  stall as "--stall SECONDS"
+  stall as "--stall SECONDS",
+  ok as "--ok STAGE=CODES"
 }
 
 type Stages = List<Text> where it.size > 0
@@ -64,7 +69,7 @@ fn main() -> u8 {
     or every runner.run_pipeline returned run { timeline.interruption(run.entries) is none }
 
   options = cli.read<Options>("whichstage") catch e { return cli.report(e) }
-  run = runner.run_pipeline(options.stages, options.quiet, options.stall) catch e {
+  run = runner.run_pipeline(options.stages, options.quiet, options.stall, options.ok) catch e {
     return io.report(runner_failed, "whichstage: stage {e.stage + 1} didn't start: {e.reason}")
   }
 

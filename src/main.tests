@@ -27,3 +27,14 @@ test "a wrong limit is a wrong command line" with scenarios {
     }
   })
 }
+
+test "a wrong allowance is a wrong command line" with scenarios {
+  scenarios.run(main, autostart: false, () => {
+    for (given, message) in [("1=126", "codes from 1 to 125"), ("2=1", "pipeline doesn't have")] {
+      outcome = run_command("--ok 1=1 --ok {given} true")
+      expect outcome.exit_code == 2 and outcome.stderr.contains(message)
+    }
+
+    expect run_command("--help").stdout.contains("--ok STAGE=CODES")
+  })
+}

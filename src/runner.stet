@@ -4,6 +4,7 @@ import net { ConnId }
 import sockets { Sockets }
 import system
 import tasks
+import ./allowance { Allowance }
 import ./error_stream { ErrorStream, Messages }
 import ./interruption
 import ./journal { Journal, Recorder, record }
@@ -23,11 +24,16 @@ type Stage { index: Int, child: Child, outside_output: ConnId? }
 // Each of `commands` is a shell line. If one can't be started, those before it are killed. Unless
 // `is_quiet`, the stages' error messages are passed on as they come. Without a `stall_limit`, no
 // run stalls.
-pub fn run_pipeline(commands: [Text], is_quiet: Bool, stall_limit: Limit?) -> Run {
+pub fn run_pipeline(
+  commands: [Text],
+  is_quiet: Bool,
+  stall_limit: Limit?,
+  allowances: [Allowance],
+) -> Run {
   with Journal = Recorder.new(), Traffic = Meter.new(commands.size - 1) {
     // `listen` comes first, so that it runs in main's task.
     (_, (links, errors)) =
-      tasks.all(interruption.listen, () => run_stages(commands, is_quiet, stall_limit))
+      tasks.all(interruption.listen, () => run_stages(commands, is_quiet, stall_limit, allowances))
     Run { commands, links, errors, entries: Journal.entries() }
   }
 }
@@ -37,6 +43,7 @@ fn run_stages(
   commands: [Text],
   is_quiet: Bool,
   stall_limit: Limit?,
+  allowances: [Allowance],
 ) -> (List<Tail>, List<Messages>) {
   journal.await_phase(:running)  // No stage starts until signals are being caught.
 
@@ -44,7 +51,8 @@ fn run_stages(
   var stages = List<Stage>()
   for index, command in commands { stages.push(start_stage(index, commands.size, command)) }
 
-  streams = tasks.all(() => see_through(stages, stall_limit), () => watch_errors(stages, echo))
+  streams =
+    tasks.all(() => see_through(stages, stall_limit, allowances), () => watch_errors(stages, echo))
   Journal.enter(:drained)
   streams
 }
@@ -86,9 +94,9 @@ fn Stage.pipe(self, stream: exec.Stream) -> ConnId {
 }
 
 // Returns what each link carried, once every stage has ended and every link has closed.
-fn see_through(stages: [Stage], stall_limit: Limit?) -> List<Tail> {
+fn see_through(stages: [Stage], stall_limit: Limit?, allowances: [Allowance]) -> List<Tail> {
   (links, _) = tasks.cancel_when(
-    () => tasks.all(() => relay_links(stages), () => await_exits(stages)),
+    () => tasks.all(() => relay_links(stages), () => await_exits(stages, allowances)),
     () => {
       _ = tasks.all(
         () => interruption.forward_to(stages.map(stage => stage.child.id())),
@@ -136,11 +144,11 @@ fn relay_links(stages: [Stage]) -> List<Tail> {
   })
 }
 
-fn await_exits(stages: [Stage]) {
-  tasks.each_index(stages.size, index => stages[index].await_exit())
+fn await_exits(stages: [Stage], allowances: [Allowance]) {
+  tasks.each_index(stages.size, index => stages[index].await_exit(allowances))
 }
 
-fn Stage.await_exit(self) {
+fn Stage.await_exit(self, allowances: [Allowance]) {
   // The stage's exit is recorded, with the status that the system gave.
   claim any record(stage, event) returned _ { stage == @index and event is :ended(_) }
   claim before record(stage, event) {
@@ -157,7 +165,7 @@ fn Stage.await_exit(self) {
 
   loop {
     match Exec.wait(@child) {
-      :exited(code) => return @record_end(:exited(u8(code)))
+      :exited(code) => return @record_end(allowance.exit_status(allowances, @index, u8(code)))
       :killed(signal) => return @record_end(:killed(signal))
       :stopped(19) if Journal.must_stop() => {}  // The runner paused it.
       :stopped(signal) => record(@index, :stopped(signal))
@@ -168,6 +176,7 @@ fn Stage.await_exit(self) {
 }
 
 fn Stage.record_end(self, status: Status) {
+  // This goes for an allowed code too, so that `--ok` takes nothing out of the events.
   if status != :exited(0) { link.notice_outside_cut(@index, @outside_output) }
   record(@index, :ended(status))
   Traffic.note_exit()

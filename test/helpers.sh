@@ -22,6 +22,9 @@ says() { grep -qF -- "$1" err || fail "expected '$1'"; }
 never_says() { ! grep -qF -- "$1" err || fail "didn't expect '$1'"; }
 says_nothing() { [ ! -s err ] || fail "expected nothing on standard error"; }
 
+# verdict STAGE WORDS checks that stage's row of the table.
+verdict() { grep -qE "^$1 .*  $2  +[-0-9,]+\$" err || fail "expected stage $1 to be '$2'"; }
+
 # Prints a command that waits until a file exists.
 until_file() { echo "until [ -e $1 ]; do sleep 0.02; done"; }
 

@@ -3,9 +3,6 @@
 set -e
 . "$(dirname "$0")/helpers.sh"
 
-# verdict STAGE WORDS checks that stage's row of the table.
-verdict() { grep -qE "^$1 .*  $2  +[-0-9,]+\$" err || fail "expected stage $1 to be '$2'"; }
-
 run 124 -q --events --stall 0.5 yes cat 'sleep 20' cat
 says 'the pipeline stalled at stage 3.'
 says "It wasn't taking its input."
