@@ -189,15 +189,16 @@ wrong in both directions:
 
 ## What's proved, and what's tested
 
-An *ordinary error* is an exit code other than 0, 126, 127 and 129 to 159. A stage *showed a broken
-pipe* if its output was cut, and it then died of SIGPIPE, or complained and ended with an ordinary
-error or a crash. What's said of how a stage ended leaves out any that was running at a stall, which
-counts as failed.
+A stage *succeeded* if it exited with 0 or an allowed code. An *ordinary error* is any other exit code
+but 126, 127 and 129 to 159. A stage *showed a broken pipe* if its output was cut, and it then died of
+SIGPIPE, or complained and ended with an ordinary error or a crash. What's said of how a stage ended
+leaves out any that was running at a stall, which counts as failed.
 
 **The diagnosis** is proved for any pipeline, given what was observed of each stage
 (src/diagnosis.stet):
 - A stage killed by a broken pipe is never blamed when its reader finished successfully, or when its
   output is a socket.
+- A stage that exited with an allowed code is never a cause, or said to have choked or lost its reader.
 - A failure is only put down to another stage if every link between them had a closed pipe or a
   waiting writer, or every link had an end of input or a waiting reader. Each stage in between is put
   down to the same cause. A chain of lost readers never passes through a stage that succeeded.
@@ -229,7 +230,8 @@ ones.
 
 **The runner** is proved to do these things, whatever the system answers (src/link.stet,
 src/tail.stet, src/journal.stet, src/runner.stet and src/main.stet):
-- The stages on a valid command line are all handed to the runner, once, with any limit from `--stall`.
+- The stages on a valid command line are all handed to the runner, once, with any limit from `--stall`
+  and codes from `--ok`. Nothing is run if `--ok` names a stage that the pipeline doesn't have.
 - Recording an event adds it to the end of the timeline, under the stage that it was recorded for.
 - A link writes just what it read, in order, and reads no more until all of that has been accepted.
 - A link's count is the sum of what the reader's pipe accepted, and the data that it keeps for the
@@ -238,6 +240,7 @@ src/tail.stet, src/journal.stet, src/runner.stet and src/main.stet):
   records an end of input only after the writer's output has ended.
 - A stage's exit is recorded with the status that the system gave, and no sleep or wait on a pipe
   comes in between.
+- An exit code is recorded as allowed exactly when it's among the codes given for that stage.
 - Once a pipeline has run, the program exits with the diagnosis's code, or by the signal that was
   recorded as interrupting it. It prints a report if that's anything but 0.
 
@@ -251,6 +254,7 @@ The proofs stop at the system's calls. They take its answers on trust, and don't
 ends, or that it never panics. That every stage has ended before the diagnosis is checked on each run.
 
 **Only tested,** mostly by running real pipelines (test/):
+- reading the stage and the codes from the text of `--ok`
 - that each stage is started on the right pipes, and its count and messages are kept under its number
 - that the order in which events are recorded is the order in which the stages could notice them
 - which messages count as complaints, and that those from before a cut don't

@@ -20,8 +20,21 @@ pub Allowance is FromText {
   }
 }
 
+pub spec fn was_given(allowances: [Allowance], stage: Int, code: Int) -> Bool {
+  any given in allowances {
+    given.stage == stage and any listed in given.codes { listed == code }
+  }
+}
+
 // Returns the status of a stage that exited with `code`.
 pub fn exit_status(allowances: [Allowance], stage: Int, code: u8) -> Status {
+  // The real code is kept, and it's allowed just if it was given for this stage.
+  claim match result {
+    :allowed(kept) => kept == code and was_given(allowances, stage, code)
+    :exited(kept) => kept == code and not was_given(allowances, stage, code)
+    :killed(_) => false
+  }
+
   allowable = AllowedCode.of(code) else return :exited(code)
   is_allowed = allowances.any(given => given.stage == stage and given.codes.has(allowable))
   if is_allowed { :allowed(allowable) } else { :exited(code) }

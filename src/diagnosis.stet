@@ -325,6 +325,13 @@ pub fn diagnose(stages: [Observed]) -> List<Verdict> {
     if died_of_broken_pipe(stage) and stage.writes_to_socket { result[at] != :blamed }
   }
 
+  // An allowed code is no failure, unless the stage was running at a stall.
+  claim every at, stage in stages {
+    if stage.status is :allowed(_) and ended_in_time(stage) {
+      result[at] is :succeeded | :passed_on(_)
+    }
+  }
+
   // A stage is only tied to a cause by events on every link between them.
   claim every at in 0..stages.size { is_borne_out(stages, result, at) }
 

@@ -48,10 +48,12 @@ fn print_report(run: Run, options: Options) {
 fn main() -> u8 {
   // The stages that were asked for are run, once.
   claim cli.read failed _ or runner.run_pipeline.calls.size == 1
-  claim before runner.run_pipeline(commands, _, stall_limit) {
+  claim before runner.run_pipeline(commands, _, stall_limit, allowances) {
     last cli.read<Options> returned options
       and commands == options.stages
       and stall_limit == options.stall
+      and allowances == options.ok
+      and every given in allowances { given.stage < commands.size }
   }
 
   // The exit code is the diagnosis of the run that took place, and a failure is always reported.

@@ -30,6 +30,15 @@ pub fn run_pipeline(
   stall_limit: Limit?,
   allowances: [Allowance],
 ) -> Run {
+  // A code is recorded as allowed for the stage that it was given for, and for no other.
+  claim before record(stage, event) {
+    match event {
+      :ended(:allowed(code)) => allowance.was_given(allowances, stage, code)
+      :ended(:exited(code)) => not allowance.was_given(allowances, stage, code)
+      else => true
+    }
+  }
+
   with Journal = Recorder.new(), Traffic = Meter.new(commands.size - 1) {
     // `listen` comes first, so that it runs in main's task.
     (_, (links, errors)) =
@@ -154,6 +163,7 @@ fn Stage.await_exit(self, allowances: [Allowance]) {
   claim before record(stage, event) {
     stage == @index and match event {
       :ended(:exited(code)) => last Exec.wait returned :exited(given) and given == code
+      :ended(:allowed(code)) => last Exec.wait returned :exited(given) and given == code
       :ended(:killed(signal)) => last Exec.wait returned :killed(given) and given == signal
       else => true
     }
