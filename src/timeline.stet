@@ -164,8 +164,12 @@ pub fn observe(entries: [Entry], index: Int) -> Observed? {
     invariant has_ended == has_ended_before(entries, index, done)
     invariant has_stalled == has_stalled_before(entries, done)
     invariant ending_before(entries, index, done) == if has_ended { seen.status } else { none }
+
+    // An end of input or a cut has only been counted if it came in time.
     invariant seen.was_given_end_of_input == got_end_of_input(entries, index, done)
     invariant (seen.output != :never_cut) == was_cut(entries, index, done)
+
+    // A complaint has only been counted if it came after such a cut.
     invariant seen.said_broken_pipe == complained_after_cut(entries, index, done)
 
     if entry.event is :stalled(found) {
