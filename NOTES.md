@@ -1,7 +1,10 @@
 # Notes
 
 ## Open questions
-None.
+- **Should a stalled last stage that had exited with 0 rank as cut, if the runner's own reader had left?**
+  The rule under Stalls says so, but the runner doesn't look for that cut at an exit with 0. So such a
+  stage can be named ahead of another stalled one. With an allowed code it does look, as `--events` has
+  to stay the same, so the two can be listed in different orders. Mending it changes answers without `--ok`.
 
 ## Rules that must always hold
 1. A stage killed by a broken pipe is never blamed when its reader finished successfully.
