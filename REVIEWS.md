@@ -1,0 +1,92 @@
+# Reviews
+
+## 2027-01-06, of commit 7e29d4c
+
+I tried odd forms of `--ok` and `--stall`, 1,000 random pipelines with stalls and allowed codes, 4.4 GB
+of data, 1,000 stages, closed and full streams, `nohup`, the runner inside itself, and signals: alone,
+in pairs, to the group and on a terminal. I found five bugs, none in `--ok` or the byte counts.
+
+### Bugs, worst first
+
+**1. `kill -INT` on a runner that's on a terminal makes a loader commit half its input.** On a terminal:
+
+    whichstage -q 'timeout 9 sh -c "seq 500; sleep 0.5; kill -INT $PPID; sleep 5; seq 500"' \
+      'echo committed $(wc -l)'
+
+- Right: the loader doesn't see its input end before it has been told to stop (rule 8). NOTES.md takes
+  this SIGINT for the keyboard's, but README.md's limits don't cover a loader that's neither recent, a
+  daemon nor ignoring the signal.
+- Seen: `committed 500`, in 5 runs of 5. Without `timeout`, the signal stops nothing: all 1,000 rows go
+  in, and the run is then reported as interrupted.
+
+**2. SIGINT or SIGQUIT to the whole group cuts cleanup short, if no stream is a terminal.**
+
+    timeout -s INT 0.5 whichstage -q "trap 'sleep 0.2; touch tidied; exit 1' INT; sleep 20" \
+      </dev/null >log 2>&1
+
+- Right: the file `tidied` is made (rule 10). README.md also says that processes in the group don't get
+  a signal twice. With `sh -c` in place of `whichstage -q`, it's made in 10 runs of 10.
+- Seen: it's made in 0 runs of 10. The same goes for QUIT, for Python's `except KeyboardInterrupt`, and
+  for a typed Ctrl-C with those redirections. TERM and HUP are fine.
+
+**3. A failed run inside another one is reported as a success.**
+
+    whichstage -q "whichstage yes 'head -n 1; sleep 0.5; echo disk full >&2; exit 3'" 'head -n 1'
+
+- Right: it exits with 3, as it does when the inner pipeline is written with `|`. Stage 1 never wrote to
+  its closed output, and failed for a reason of its own.
+- Seen: it exits with 0 and prints no report, in 5 runs of 5. With `-a`, stage 1 is `ok, reader left
+  early`. The inner report has the word `SIGPIPE`, so the letter of README.md's phrases allows this. But
+  a script shouldn't have its failure hidden just because it uses this tool too.
+
+**4. A command that closes its output or input, and runs on, isn't seen to close it.**
+
+    whichstage "python3 -c 'import os,time; os.close(1); time.sleep(3)'" 'timeout 2 cat'
+
+- Right: `cat` sees its input end at once, and the run exits with 0, as in a shell (rule 6).
+- Seen: `the pipeline failed at stage 2`, and 124. Likewise, a writer doesn't lose a reader that calls
+  `os.close(0)`, and with `--stall` that run stalls. Putting `exec` before `python3` above gives 0.
+
+**5. The report shows fewer lines than promised if they're long.**
+
+    whichstage -q 'seq -f %0200g 6' 'cat >/dev/null; exit 1'
+    whichstage -q 'seq -f %0600g 12 >&2; exit 1'
+
+- Right: the last 5 lines of data, and the last 10 of errors. NOTES.md gives no limit in bytes, and 200
+  bytes is an ordinary row.
+- Seen: 2 lines of data, and 7 of errors. In each case the first has lost its start.
+
+### For the owner to decide
+
+I reproduced each of these. The rules allow them, or can be read that way, but they could hurt.
+
+A loader can commit half its input:
+- after a second SIGINT, or if SIGKILL or SIGUSR1 ends the runner. With the stages
+  `'seq 500; sleep 4; seq 500'` and a loader under its own `sh -c`, it committed 500 rows every time.
+- if its stage started it with `&` and exited, since it's then taken for a daemon.
+- in `'dump | timeout 9 load'`, which you've accepted.
+
+Cleanup can be cut short:
+- if it prints to standard output, as in `--stall 0.5` with the stages
+  `"trap 'sleep 0.1; echo rolling back; touch tidied; exit 1' TERM; sleep 20"` and `cat`. It dies of
+  SIGPIPE before `touch`, and does after a SIGTERM too. So it would in a shell. Does rule 6 or 10 win?
+- if it takes over five seconds under `timeout`. With the stage `'sh job.sh'`, a trap in that script of
+  `sleep 6; echo unlocking >&2; touch tidied` never makes the file. Without the runner it does.
+
+A failed run can exit with 0:
+- if a message only resembles a complaint: `'echo a; sleep .3; echo no table EPIPELINE >&2; exit 3'`
+  in front of `'head -n 1'`.
+- by rule 4's limit, which you've accepted: `whichstage 'echo a; kill -PIPE $$' | head -n1` gave 0 in 23
+  runs of 40.
+
+Stalls:
+- A stage that ignores SIGTERM holds up the run and its report, with no word that it has stalled:
+  `--stall 0.3 "trap '' TERM; sleep 20" cat`.
+- A hung stage with room in its input pipe isn't named: `--stall .5 'echo a; sleep 3' 'sleep 3'` gives
+  stage 1.
+- The open question in NOTES.md is real. With `--ok 3=1 --stall .5`, the stages `'sleep 3'`, `yes` and
+  `'exec 3<&0; sleep 3 <&3 & sleep .2; exit 0'`, piped into `true`, name stage 3. With `exit 1` they name
+  stage 1.
+
+Very long pipelines are slow: `yes` through 1,000 `cat` stages into `head -n1` took 98 s, against a
+shell's 10 s. With 100 it took 1.6 s.
