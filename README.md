@@ -191,22 +191,24 @@ wrong in both directions:
 
 A stage *succeeded* if it exited with 0 or an allowed code. An *ordinary error* is any other exit code
 but 126, 127 and 129 to 159. A stage *showed a broken pipe* if its output was cut, and it then died of
-SIGPIPE, or complained and ended with an ordinary error or a crash. What's said of how a stage ended
-leaves out any that was running at a stall, which counts as failed.
+SIGPIPE, or complained and ended with an ordinary error or a crash. A *cause* is a stage that gets its
+own section in the report. A stage that was running at a stall counts as failed, so the rules below on
+how a stage ended don't apply to it.
 
 **The diagnosis** is proved for any pipeline, given what was observed of each stage
 (src/diagnosis.stet):
 - A stage killed by a broken pipe is never blamed when its reader finished successfully, or when its
-  output is a socket.
+  output is a socket. But if no cut was seen, it can still be a cause, and the run fails.
 - A stage that exited with an allowed code is never a cause, or said to have choked or lost its reader.
 - A failure is only put down to another stage if every link between them had a closed pipe or a
   waiting writer, or every link had an end of input or a waiting reader. Each stage in between is put
   down to the same cause. A chain of lost readers never passes through a stage that succeeded.
-- A stage with a failure of its own is blamed, or listed as interrupted if it was. That covers every
-  missing command and every kill from outside, unless it looks like a crash, a SIGPIPE or an ordinary
-  error, as a real-time signal does under a shell. It also covers an ordinary error or a crash that
-  showed no broken pipe, if neither side can explain it: its input hadn't ended or all the stages
-  before it succeeded, and its output hadn't been cut after it wrote or its reader succeeded.
+- A stage with a failure of its own is blamed, or listed as interrupted if it was. That means:
+  - a missing command.
+  - a kill from outside, unless it looks like a crash, a SIGPIPE or an ordinary error.
+  - an ordinary error or a crash that showed no broken pipe, and that neither neighbor can explain.
+    The writer can only explain it if the input had ended and an earlier stage failed. The reader can
+    only explain it by failing, if the output was cut after the stage had written.
 - A stage that showed a broken pipe is never blamed. It's only listed as a cause if something that it
   left behind was blocking its input at a stall.
 - A stage isn't blamed for an ordinary error or a crash after the end of input that a cause cut off.
@@ -233,18 +235,22 @@ src/tail.stet, src/journal.stet, src/runner.stet and src/main.stet):
 - The stages on a valid command line are all handed to the runner, once, with any limit from `--stall`
   and codes from `--ok`. Nothing is run if `--ok` names a stage that the pipeline doesn't have.
 - Recording an event adds it to the end of the timeline, under the stage that it was recorded for.
-- A link writes just what it read, in order, and reads no more until all of that has been accepted.
+- A link passes your data on unchanged. Part of that is proved: it writes what's in its buffer, in order,
+  and reads no more to pass on until all of that has been accepted. That the buffer holds just the latest
+  read, so that nothing is sent twice, is only tested.
 - A link's count is the sum of what the reader's pipe accepted, and the data that it keeps for the
   report is the end of those bytes. It notes each of them as progress before it waits for more room.
-- A link closes neither pipe until it has recorded why, and has closed both when it finishes. It
-  records an end of input only after the writer's output has ended.
+- A link closes neither pipe until it has recorded a reason, and has closed both when it finishes. It
+  records an end of input only after the writer's output has ended. That it cuts a writer off only
+  when the reader has really gone is only tested.
 - A stage's exit is recorded with the status that the system gave, and no sleep or wait on a pipe
   comes in between.
 - An exit code is recorded as allowed exactly when it's among the codes given for that stage.
 - Once a pipeline has run, the program exits with the diagnosis's code, or by the signal that was
   recorded as interrupting it. It prints a report if that's anything but 0.
 
-**Passing on a signal** is proved to do these things, whatever the system answers (src/sweep.stet):
+**Passing on a signal** is proved only in part (src/sweep.stet). That it starts from every stage, and
+that each process is paused and gets the right signal just once, is only tested. This much is proved:
 - Among the processes that it signals together, all pausing comes before any is told to stop, and all
   telling comes before any is resumed. Each one that was sent SIGSTOP is sent SIGCONT.
 - At each step down the trees, it picks only the processes that it was asked to start from, and children
@@ -253,7 +259,7 @@ src/tail.stet, src/journal.stet, src/runner.stet and src/main.stet):
 The proofs stop at the system's calls. They take its answers on trust, and don't show that a run
 ends, or that it never panics. That every stage has ended before the diagnosis is checked on each run.
 
-**Only tested,** mostly by running real pipelines (test/):
+**Only tested,** mostly by running real pipelines (test/). REVIEWS.md lists the bugs found in these:
 - reading the stage and the codes from the text of `--ok`
 - that each stage is started on the right pipes, and its count and messages are kept under its number
 - that the order in which events are recorded is the order in which the stages could notice them
