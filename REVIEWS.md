@@ -4,7 +4,7 @@
 
 I tried odd forms of `--ok` and `--stall`, 1,000 random pipelines with stalls and allowed codes, 4.4 GB
 of data, 1,000 stages, closed and full streams, `nohup`, the runner inside itself, and signals: alone,
-in pairs, to the group and on a terminal. I found five bugs, none in `--ok` or the byte counts.
+in pairs, to the group and on a terminal. I found six bugs, none in `--ok` or the byte counts.
 
 ### Bugs, worst first
 
@@ -39,7 +39,28 @@ in pairs, to the group and on a terminal. I found five bugs, none in `--ok` or t
   early`. The inner report has the word `SIGPIPE`, so the letter of README.md's phrases allows this. But
   a script shouldn't have its failure hidden just because it uses this tool too.
 
-**4. A command that closes its output or input, and runs on, isn't seen to close it.**
+**4. Stopping a run can hang, if a parent stops itself when it sees its child stop, as `su` does.** Save
+this as parent.py, where the 10 ms stands for a busy machine:
+
+    import os, signal, time
+    signal.signal(signal.SIGTERM, lambda *_: None)
+    child = os.spawnlp(os.P_NOWAIT, "sleep", "sleep", "20")
+    while os.WIFSTOPPED(os.waitpid(child, os.WUNTRACED)[1]):
+        time.sleep(0.01)
+        os.kill(os.getpid(), signal.SIGSTOP)
+
+Then run `whichstage --stall 1 'python3 parent.py'`, or leave out `--stall` and send the runner SIGTERM.
+
+- Right: the runner stops the stage, reports, and ends with 124 or by the signal, as README.md says. Only
+  the runner's own pause made the child stop.
+- Seen: no report and no end after 30 s, in 10 runs of 10. The child is dead and the parent is left
+  stopped. A SIGCONT by hand lets the run finish.
+- **This can turn the gate red on any commit.** test/process_trees.py timed out there once, on a "like su"
+  case, though it then passed 20 runs of 20. Its helper has no such delay. One of them didn't hang in
+  2,500 runs, but twelve nested, beside 24 busy loops on 4 cores, hung in this way in 3 runs of 174. The
+  test is right, so keep its cases and its time limit. I didn't try `su` itself.
+
+**5. A command that closes its output or input, and runs on, isn't seen to close it.**
 
     whichstage "python3 -c 'import os,time; os.close(1); time.sleep(3)'" 'timeout 2 cat'
 
@@ -47,7 +68,7 @@ in pairs, to the group and on a terminal. I found five bugs, none in `--ok` or t
 - Seen: `the pipeline failed at stage 2`, and 124. Likewise, a writer doesn't lose a reader that calls
   `os.close(0)`, and with `--stall` that run stalls. Putting `exec` before `python3` above gives 0.
 
-**5. The report shows fewer lines than promised if they're long.**
+**6. The report shows fewer lines than promised if they're long.**
 
     whichstage -q 'seq -f %0200g 6' 'cat >/dev/null; exit 1'
     whichstage -q 'seq -f %0600g 12 >&2; exit 1'
