@@ -59,6 +59,8 @@ Then run `whichstage --stall 1 'python3 parent.py'`, or leave out `--stall` and 
   case, though it then passed 20 runs of 20. Its helper has no such delay. One of them didn't hang in
   2,500 runs, but twelve nested, beside 24 busy loops on 4 cores, hung in this way in 3 runs of 174. The
   test is right, so keep its cases and its time limit. I didn't try `su` itself.
+- One of those 20 passing runs left a helper stopped for good, after a signal to the whole group. The
+  runner ended without it, so the test didn't notice.
 
 **5. A command that closes its output or input, and runs on, isn't seen to close it.**
 
