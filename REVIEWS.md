@@ -113,3 +113,80 @@ Stalls:
 
 Very long pipelines are slow: `yes` through 1,000 `cat` stages into `head -n1` took 98 s, against a
 shell's 10 s. With 100 it took 1.6 s.
+
+## 2027-01-06, a second review, of commit 5aaf344
+
+I looked where the first didn't: what the stages inherit (ignored and blocked signals, limits and the
+environment), commands that aren't UTF-8, running out of descriptors, a slow reader of both streams,
+cleanup that starts a daemon, and stopping loaders under `timeout`, `setsid`, `flock`, job control and
+another runner. I also ran 24 pipelines 40 times each, mostly of real tools on cut-off files, missing
+files and a full disk. I found four more bugs, none in the diagnosis. Bugs 1 to 6 haven't been fixed.
+
+### Bugs, worst first
+
+Below, load.sh is `n=$(wc -l); echo committed $n`.
+
+**7. A signal to the whole group misses a loader that has only just begun under `timeout`.**
+
+    timeout 1.03 whichstage -q 'seq 500; sleep 5; seq 500' 'sleep 1; timeout 9 sh load.sh'
+
+- Right: the loader is told to stop before its input ends (rule 8). README.md excuses a recent command
+  only while a parent that traps or ignores the signal lives. This stage's shell dies of it at once.
+- Seen: `committed 500`, in 9 runs of 10. With `timeout 1.5`, or a signal to the runner alone, in none.
+- The gap is about 100 ms, but grows with the stages. When the writer had 1,000 idle threads, a loader
+  that was a whole second old committed in 3 runs of 3, and one half as old in 2 of 10.
+
+**8. SIGQUIT or SIGINT to the whole group can miss a loader of any age, if no stream is a terminal.**
+
+    timeout -s QUIT 1 whichstage -q 'seq 500; sleep 5; seq 500' 'timeout 9 sh load.sh' </dev/null >log 2>&1
+
+- Right: nothing is committed (rule 8). README.md says that a signal to the group is passed on to the
+  processes that have left it, and the writer is a stage of its own.
+- Seen: `committed 500` is in the log, in 8 runs of 10, and in 12 of 12 after a plain `killpg`. With TERM
+  it's in none. SIGINT by `killpg` stops that loader, but lets `"bash -c 'set -m; sh load.sh; :'"` commit,
+  in 12 runs of 12. This is bug 2's setting with another harm, so try both after mending either.
+
+**9. Stopping a run cuts cleanup short, if it's under `timeout` in another runner.** Save this as job.py:
+
+    import signal, sys, time
+    signal.signal(signal.SIGTERM, lambda *_: sys.exit(1))
+    try: time.sleep(20)
+    finally: time.sleep(0.3); open("tidied", "w")
+
+Then run `whichstage -q --stall 1 "whichstage 'timeout 30 python3 job.py'"`, or leave out `--stall` and
+send the outer runner one SIGTERM.
+
+- Right: the file `tidied` is made (rule 10). It always is with `sh -c` in place of the inner runner, or
+  without `timeout 30`.
+- Seen: it's made in 0 runs of 10, either way. `setsid -w` in place of `timeout 30` loses it too.
+
+**10. Messages that are passed on tear lines, including the output's, if the reader is slow.** Save
+`for i in $(seq 20000); do echo "$1"; done` as say.sh, and run:
+
+    whichstage 'sh say.sh "a warning" >&2' 'sh say.sh "a row"' 2>&1 |
+      while read -r line; do echo "$line"; done | grep -cvx -e 'a warning' -e 'a row'
+
+- Right: 0, as in 10 runs of 10 with `|` between the stages. Each line is one short write, which a pipe
+  keeps whole. NOTES.md gives torn lines as the reason for not relaying the output.
+- Seen: 2 to 12 torn lines, in each of 10 runs, though a later run had none. Two stages' messages tear
+  each other too, when only standard error goes to the slow pipe.
+
+### For the owner to decide
+
+I reproduced each of these. The rules allow them, or can be read that way, but they could hurt.
+
+- **A service that cleanup starts is killed.** A backup that stops a server, and restarts it in a trap,
+  would leave it down, and the report doesn't say so. With `--stall .5` and the stage
+  `"trap '(sleep 1; touch alive) >/dev/null 2>&1 & exit 1' TERM; sleep 20"`, `alive` was made in 0 runs
+  of 10. `setsid -f` and `ssh-agent` are killed too. test/orphans.py asks for this, but README.md only
+  tells of daemons that are left alone. Does rule 10 cover it?
+- **If that service ignores the signal, the runner waits for it, with no report.** I sent SIGHUP to a run
+  whose trap has `nohup sleep 25 >/dev/null 2>&1 &`, and killed it 12 s after its stage had ended. A real
+  server would hold it for good.
+- **A run that can't start still lets a loader commit.** Under `ulimit -n 30`, the stages
+  `'seq 500; sleep 2; seq 500'`, `'sh load.sh >got'` and five of `cat` exit with 125, and `got` says
+  `committed 0`, in 10 runs of 10. A loader that replaces a table would empty it.
+- **A broken pipe hides an earlier, real error.** `whichstage -q 'cat missing big' 'head -1'` exits with 0
+  and prints no error, as does a stage `'tee /dev/full'` in front of `head`. Rules 1 and 4 allow that.
+- **The report changes white space inside quotes.** It shows `grep "a   b"` as `grep "a b"`, and a quoted
+  tab as a space, so a command that's copied from it can behave differently.
