@@ -52,3 +52,15 @@ run 143 -q "$(half_then TERM)" \
   "( (sleep 1.5 && echo alive > seen) > /dev/null 2>&1 & ); trap 'sleep 2; cat seen; exit 1' TERM; sleep 20"
 prints alive
 says 'interrupted by SIGTERM'
+
+# With no terminal, SIGQUIT or SIGINT to the group is passed on to a loader that has left it.
+ulimit -c 0
+echo 'n=$(wc -l); echo committed $n' > load.sh
+echo 'set -m; sh load.sh; :' > jobs.sh
+rows="'seq 500; sleep 5; seq 500'"
+run 124 "timeout -s QUIT 1 '$PROGRAM' -q $rows 'timeout 9 sh load.sh'" < /dev/null
+prints ''
+says 'interrupted by SIGQUIT'
+run 124 "timeout -s INT 1 '$PROGRAM' -q $rows 'bash jobs.sh'" < /dev/null
+prints ''
+says 'interrupted by SIGINT'
