@@ -64,3 +64,11 @@ says 'interrupted by SIGQUIT'
 run 124 "timeout -s INT 1 '$PROGRAM' -q $rows 'bash jobs.sh'" < /dev/null
 prints ''
 says 'interrupted by SIGINT'
+
+# Nor does such a signal cut cleanup short.
+printf '%s\n' "trap 'trap : INT QUIT; sleep 0.3 && echo tidied; exit 1' INT QUIT" 'sleep 20' > tidy.sh
+for name in INT QUIT; do
+  run 124 "timeout -s $name 1 '$PROGRAM' -q '. ./tidy.sh'" < /dev/null
+  prints tidied
+  says "interrupted by SIG$name"
+done
