@@ -34,7 +34,7 @@ assert "| tidied" in signal_group(signal.SIGTERM, [stage], "tidying")
 with open("tidy.py", "w") as file:
     file.write("""
 import signal, sys, time
-for number in signal.SIGTERM, signal.SIGHUP:
+for number in signal.SIGTERM, signal.SIGHUP, signal.SIGINT, signal.SIGQUIT:
     signal.signal(number, lambda *_: sys.exit(1))
 try:
     print(file=open("ready", "w"), flush=True)
@@ -45,12 +45,13 @@ finally:
     print("tidied", file=sys.stderr)
 """)
 
+NAMES = "TERM HUP INT QUIT"
 CLEANERS = [f"exec {shlex.quote(sys.executable)} -IS tidy.py"] + [
-    f"trap {shlex.quote(cleanup)} TERM HUP; {READY}"
+    f"trap {shlex.quote(cleanup)} {NAMES}; {READY}"
     for cleanup in [
-        f"trap - TERM HUP; {TIDY}; exit 1",
-        f"trap exit TERM HUP; {TIDY}; exit 1",
-        f"trap - TERM HUP; timeout 20 {TIDY}; exit 1",
+        f"trap - {NAMES}; {TIDY}; exit 1",
+        f"trap exit {NAMES}; {TIDY}; exit 1",
+        f"trap - {NAMES}; timeout 20 {TIDY}; exit 1",
         f"exec sh -c {shlex.quote(f'{TIDY}; exit 1')}",
     ]
 ]
@@ -58,7 +59,8 @@ CLEANERS = [f"exec {shlex.quote(sys.executable)} -IS tidy.py"] + [
 for cleaner in CLEANERS:
     child = f"sh -c {shlex.quote(cleaner)}; exit 1"
     for number, stage in [
-        (signal.SIGTERM, cleaner), (signal.SIGTERM, child), (signal.SIGHUP, f"trap : HUP; {child}")
+        (signal.SIGTERM, cleaner), (signal.SIGTERM, child), (signal.SIGHUP, f"trap : HUP; {child}"),
+        (signal.SIGINT, cleaner), (signal.SIGINT, child), (signal.SIGQUIT, cleaner), (signal.SIGQUIT, child),
     ]:
         report = signal_group(number, [stage], "tidying")
         assert "| tidied" in report, (stage, report)

@@ -12,13 +12,15 @@ from signal_helpers import report_of, start, wait_for
 
 PYTHON = f"{shlex.quote(sys.executable)} -IS"
 
-# This keeps the signal pending, so that it can tell exactly which came first.
+# This keeps the signal pending, so that it can tell exactly which came first. When it's ready, it
+# gives its group, and the signals that it doesn't ignore.
 with open("loader.py", "w") as file:
     file.write("""
-import select, signal, time
+import os, select, signal, time
 stops = {signal.SIGTERM, signal.SIGHUP}
+stops |= {number for number in (signal.SIGINT, signal.SIGQUIT) if signal.getsignal(number) != signal.SIG_IGN}
 signal.pthread_sigmask(signal.SIG_BLOCK, stops)
-print(file=open("ready", "w"), flush=True)
+print(os.getpgrp(), *map(int, stops), file=open("ready", "w"), flush=True)
 while not stops & signal.sigpending() and not select.select([0], [], [], 0.05)[0]:
     pass
 fate = [] if stops & signal.sigpending() else ["committed"]
@@ -41,6 +43,7 @@ while os.WIFSTOPPED(os.waitpid(child, os.WUNTRACED)[1]):
 LOADER = f"{PYTHON} ../loader.py"
 WRITER = "sleep 30"
 STOPS = [signal.SIGTERM, signal.SIGHUP]
+KEYS = [signal.SIGINT, signal.SIGQUIT]
 
 
 def shell(line, name="sh"):
@@ -49,8 +52,9 @@ def shell(line, name="sh"):
 
 # The cleanup fails if its command is signaled, or if the shell didn't wait for its own.
 def with_trap(command):
-    tidy = "trap : TERM HUP; [ $status != 147 ] && sleep 0.1 && echo > tidied.$$; exit 1"
-    return f"echo > trapped.$$; trap {shlex.quote('status=$?; ' + tidy)} TERM HUP; {command}; true"
+    names = "TERM HUP INT QUIT"
+    tidy = f"trap : {names}; [ $status != 147 ] && sleep 0.1 && echo > tidied.$$; exit 1"
+    return f"echo > trapped.$$; trap {shlex.quote('status=$?; ' + tidy)} {names}; {command}; true"
 
 
 # Each of these runs a command as its child.
@@ -112,14 +116,15 @@ def check(index, case):
     os.mkdir(folder)
     stages = [f"cd {folder}; {stage}" for stage in WRITERS[writer](parents)]
     runner = start("--events", *(["--stall", "1", ticker(folder)] if send == "stall" else []), *stages)
-    wait_for(f"{folder}/ready")
+    group, *heeded = map(int, wait_for(f"{folder}/ready").split())
     time.sleep(0.2)  # Now nothing is new enough to pass for cleanup.
     if send == "stall":
         open(f"{folder}/quiet", "w").close()
     else:
         send(runner.pid, number)
     fate = wait_for(f"{folder}/fate")
-    assert fate == f"{number.name}\n", (case, fate)
+    is_passed_on_as_term = number in KEYS and (group != runner.pid or number not in heeded)
+    assert fate == ("SIGTERM\n" if is_passed_on_as_term else f"{number.name}\n"), (case, fate)
 
     report = report_of(runner, 124 if send == "stall" else -number)
     assert "FAILED" not in report and "was stopped" not in report, (case, report)
@@ -152,6 +157,15 @@ cases += [(kill_group_while_stopped, signal.SIGTERM, "older sibling", ["timeout"
 # A stalled run is stopped in the same way.
 cases += [
     ("stall", signal.SIGTERM, draw.choice(list(WRITERS)), parents) for parents in draw.sample(stacks, 24)
+]
+
+# There's no terminal, so SIGINT and SIGQUIT to the group are like the others. A loader that has had
+# one gets nothing more, and any other gets SIGTERM.
+cases += [
+    (send, number, "earlier stage", parents)
+    for number in KEYS
+    for parents in [[parent] for parent in PARENTS] + draw.sample(stacks, 15)
+    for send in (os.killpg, kill_group_while_stopped)
 ]
 
 with ThreadPoolExecutor(4) as pool:
