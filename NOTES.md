@@ -67,7 +67,8 @@
   So `--events` doesn't list a SIGSTOP that comes after an interruption or a stall. With thousands of
   processes the pause can outlast 200 ms, and a second SIGINT during it may leave some of them stopped.
 - A process that had the signal with the runner's whole group, as from `timeout`, isn't sent it again,
-  unless it's recent. To find that out, the runner keeps two idle shells in its group during a run.
+  unless it's recent. Nor is it sent SIGTERM after SIGINT or SIGQUIT, unless it's recent or ignores that
+  signal. To find that out, the runner keeps two idle shells in its group during a run.
 - While a run lasts, the runner looks at what's under the stages every 50 ms, or less often if they
   have over 50 threads. A stage that has been seen with a process outside the runner's group is given
   the end of its input 100 ms late, in case that end came from a signal to the group.

@@ -87,9 +87,18 @@ have left that group. Those in it don't get it twice, unless they're recent. But
 - A daemon is stopped too if its parent was still under a stage about 100 ms before, since the signal
   may be what ended that parent. Finding such commands needs Linux's `/proc/PID/task/TID/children`.
 
-The keyboard's signals, such as Ctrl-C, are passed on as SIGTERM within the same limits, but only to the
-processes outside the runner's group. So a command in the group that ignores them, as one that a shell
-starts with `&` does, isn't stopped, and may see its input end.
+SIGINT or SIGQUIT to the whole group is passed on as SIGTERM, within the same limits. A process in the
+group that ignores the signal, as a command started with `&` does, is sent SIGTERM too. That adds these:
+- **Cleanup that has just begun to ignore the signal may be hit by that SIGTERM.** So begin a trap with
+  `trap : INT`, and not with `trap '' INT`.
+- A process that ignores the signal can see its input end first, if its writer is in the same stage.
+- A process that catches the signal and carries on isn't stopped. Bash does that after SIGINT if its
+  command ends in some other way, as one outside the group does.
+- A shell catches SIGINT even with no trap, so its recent command may pass for cleanup.
+
+If any of the runner's streams is a terminal, those two signals are taken to be the keyboard's, such as
+Ctrl-C. They're then only passed on to the processes outside the runner's group. So a command in the group
+that ignores them isn't stopped, and may see its input end.
 
 ## When a pipeline hangs
 

@@ -63,13 +63,15 @@ fn stop_stages(stages: [ChildId], received: SignalKind, witness: Witness, counte
   var recent_since = processes.ticks_ago(signal_lag)
   var orphans = Orphans.adopt(stages)
   _ = tasks.sleep(group_lag)
-  is_group_told = witness.dismiss() == signal or is_from_keyboard
+  witnessed = witness.dismiss()
+  other_signal = if witnessed is some(:int | :quit) { witnessed } else { none }
+  is_group_told = witnessed == signal or other_signal is not none or is_from_keyboard
   told_group = if is_group_told { Process.identity().process_group } else { none }
 
   // After a stall with no signal, no trap has run, so nothing is cleanup yet.
   if Journal.interruption() is none and not is_group_told { recent_since = processes.ticks_ago(0s) }
 
-  request = Request { signal, recent_since, told_group, is_from_keyboard }
+  request = Request { signal, recent_since, told_group, other_signal, is_from_keyboard }
 
   children = stages.map(stage => Exec.pid(stage)) + orphans.survey()
   var roots = children.filter_map(pid => processes.own_child(pid)?.id)

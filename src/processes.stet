@@ -9,8 +9,17 @@ pub data Id { pid: Pid, started: Int }
 
 pub type State = running | waiting | stopped | ended
 
-// `withstood` has a bit for each of the first 31 signals that it catches, ignores or blocks.
-pub data Entry { id: Id, parent: Int, group: Int, state: State, threads: Int, withstood: u64 }
+// `withstood` has a bit for each of the first 31 signals that it catches, ignores or blocks, and
+// `ignored` for just those that it ignores.
+pub data Entry {
+  id: Id,
+  parent: Int,
+  group: Int,
+  state: State,
+  threads: Int,
+  withstood: u64,
+  ignored: u64,
+}
 
 const tick = 10ms
 
@@ -87,9 +96,11 @@ pub fn ticks_ago(age: Duration) -> Int {
 }
 
 // Whether it could live on after that signal.
-pub fn Entry.withstands(self, kind: SignalKind) -> Bool {
-  ((@withstood >> (kind.number - 1)) & 1) == 1
-}
+pub fn Entry.withstands(self, kind: SignalKind) -> Bool { has_signal(@withstood, kind) }
+
+pub fn Entry.ignores(self, kind: SignalKind) -> Bool { has_signal(@ignored, kind) }
+
+fn has_signal(mask: u64, kind: SignalKind) -> Bool { ((mask >> (kind.number - 1)) & 1) == 1 }
 
 // proc_pid_stat(5) numbers the fields from 1. The second is a name, which may have any bytes.
 fn parse_stat(stat: [u8]) -> Entry? {
@@ -110,6 +121,7 @@ fn parse_stat(stat: [u8]) -> Entry? {
     state,
     threads: try field(fields, 20),
     withstood: try u64.of(blocked | ignored | caught),
+    ignored: try u64.of(ignored),
   }
 }
 
@@ -127,9 +139,11 @@ test "a process's name can't pass for its other fields" {
     state: :waiting,
     threads: 1,
     withstood: 16387,
+    ignored: 1,
   }
 
   expect entry.withstands(each(:hup, :int, :term)) and not entry.withstands(:quit)
+  expect entry.ignores(:hup) and not entry.ignores(each(:int, :term, :quit))
 }
 
 expect parse_stat("") is none

@@ -12,12 +12,14 @@ const patience = 80ms
 
 // A command that began at `recent_since` or later may be a trap's cleanup, since a signal to the
 // whole group can reach a shell before the runner has noticed its own copy. If the signal is known
-// to have gone to a process group, that's the `told_group`. If the request `is_from_keyboard`, that
-// group had the terminal's signal instead, and none of it is sent this one.
+// to have gone to a process group, that's the `told_group`. If that group had SIGINT or SIGQUIT
+// instead, that's its `other_signal`. If the request `is_from_keyboard`, none of that group is sent
+// this one.
 pub data Request {
   signal: SignalKind,
   recent_since: Int,
   told_group: Int?,
+  other_signal: SignalKind? = none,
   is_from_keyboard: Bool = false,
 } where signal is :term | :hup
 
@@ -130,9 +132,12 @@ fn Request.may_be_cleanup(self, process: Entry, parent: Target) -> Bool {
   @is_recent(process.id) and parent_lives
 }
 
-// A recent process may have begun after its group was signaled.
+// A recent process may have begun after its group was signaled. One that a shell starts with `&`
+// ignores SIGINT and SIGQUIT.
 fn Request.has_reached(self, process: Entry) -> Bool {
-  @leaves_to_terminal(process) or (process.group == @told_group and not @is_recent(process.id))
+  if @leaves_to_terminal(process) { return true }
+  if @other_signal is some(other) and process.ignores(other) { return false }
+  process.group == @told_group and not @is_recent(process.id)
 }
 
 pub fn Request.leaves_to_terminal(self, process: Entry) -> Bool {

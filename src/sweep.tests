@@ -4,13 +4,15 @@ import sim
 import unix { SignalKind }
 import ./processes { Entry, Id, Processes }
 
-// How the signal that's being passed on was sent.
-type Origin = runner_alone | whole_group | keyboard
+// How the signal that's being passed on was sent. For the last two, the group had SIGINT.
+type Origin = runner_alone | whole_group | interrupted_group | keyboard
 
 // Every process is in group 5, unless it leads its own.
 fn request(origin: Origin) -> Request {
   told_group = if origin is :runner_alone { none } else { 5 }
-  Request { signal: :term, recent_since: 100, told_group, is_from_keyboard: origin is :keyboard }
+  other_signal: SignalKind? = if origin is :interrupted_group | :keyboard { :int } else { none }
+  is_from_keyboard = origin is :keyboard
+  Request { signal: :term, recent_since: 100, told_group, other_signal, is_from_keyboard }
 }
 
 // `parent` picks an earlier process. One that `starts_late` appears just as its parent is paused.
@@ -18,6 +20,7 @@ data Sketch {
   parent: u8,
   is_recent: Bool = false,
   traps: Bool = false,
+  ignores_interrupt: Bool = false,
   leads_group: Bool = false,
   is_refused: Bool = false,
   is_stuck: Bool = false,
@@ -54,13 +57,15 @@ FakeProcesses is Processes {
     index = pid - 10
     sketch = @sketches[index]
     is_paused = @sent.has((index, :stop)) and not @sent.has((index, :cont))
+    ignored: u64 = if sketch.ignores_interrupt { 1 << 1 } else { 0 }
     :ok(Entry {
       id: id_of(@sketches, index),
       parent: (parent_of(@sketches, index) else -9) + 10,
       group: if sketch.leads_group { pid } else { 5 },
       state: if sketch.is_stuck { :running } else if is_paused { :stopped } else { :waiting },
       threads: 1,
-      withstood: if sketch.traps { 1 << 14 } else { 0 },
+      withstood: if sketch.traps { ignored | (1 << 14) } else { ignored },
+      ignored,
     })
   }
 
@@ -80,6 +85,7 @@ fn was_told(sketch: Sketch, origin: Origin) -> Bool {
   match origin {
     :runner_alone => false
     :whole_group => not sketch.leads_group and not sketch.is_recent
+    :interrupted_group => not (sketch.leads_group or sketch.is_recent or sketch.ignores_interrupt)
     :keyboard => not sketch.leads_group
   }
 }
