@@ -70,8 +70,9 @@
   unless it's recent. Nor is it sent SIGTERM after SIGINT or SIGQUIT, unless it's recent or ignores that
   signal. To find that out, the runner keeps two idle shells in its group during a run.
 - While a run lasts, the runner looks at what's under the stages every 50 ms, or less often if they
-  have over 50 threads. A stage that has been seen with a process outside the runner's group is given
-  the end of its input 100 ms late, in case that end came from a signal to the group.
+  have over 50 threads. A stage is given the end of its input 100 ms late, in case that end came from a
+  signal to the group, if it has been seen with a process that the signal could miss. That's one outside
+  the runner's group, or one that ignores SIGINT or SIGQUIT when the runner doesn't, as bash does.
 - If an interrupting signal kills a stage's shell, the runner waits up to five more seconds for that
   stage's standard error to close, so that a command that got the signal too can finish cleaning up.
 - Children that the runner began with, as in `2> >(logger)`, are never signaled or waited for, and

@@ -4,7 +4,7 @@
 // its parent before the runner has noticed. By then nothing would tell that command from a daemon.
 import exec { ChildId, Exec }
 import tasks
-import unix { Process }
+import unix { Process, SignalKind }
 import ./journal { Journal }
 import ./processes { Entry, Id }
 
@@ -28,13 +28,24 @@ pub fn keep(stages: [ChildId]) -> List<Id> {
 
 fn count(stages: [ChildId]) -> List<Entry> {
   runner_group = Process.identity().process_group
+  heeded = heeded_interrupts()
   var found = List<Entry>()
   for index, stage in stages {
     shell = processes.own_child(Exec.pid(stage)) else continue
     tree = processes.with_descendants(shell)
-    if tree.any(process => process.group != runner_group) { Journal.note_own_group(index) }
+    has_left_group = tree.any(process => process.group != runner_group)
+    is_ignoring = tree.any(process => heeded.any(kind => process.ignores(kind)))
+    if has_left_group or is_ignoring { Journal.note_may_miss_signal(index) }
     found.append(tree)
   }
 
   found
+}
+
+// A process that ignores one of these still has to be told, by SIGTERM. One that the runner was
+// started to ignore, as with `&`, can't stop the run.
+fn heeded_interrupts() -> List<SignalKind> {
+  kinds: List<SignalKind> = [:int, :quit]
+  runner = processes.look_up(Process.pid()) else return kinds
+  kinds.filter(kind => not runner.ignores(kind))
 }

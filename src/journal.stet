@@ -14,8 +14,8 @@ pub shared port Journal = Recorder {
   take_set_aside,
   mark_stall,
   take_before_stall,
-  note_own_group,
-  has_own_group,
+  note_may_miss_signal,
+  may_miss_signal,
   interruption,
   has_stalled,
   must_stop,
@@ -36,7 +36,7 @@ pub type Recorder {
   current_phase: Phase = :preparing,
   early_messages: Map<Int, List<u8>> = Map(),  // by stage
   unheard_at_stall: Map<Int, List<u8>> = Map(),
-  stages_with_own_group: Set<Int> = Set(),
+  stages_that_may_miss_signal: Set<Int> = Set(),
   stages_that_left: Set<Int> = Set(),
   has_cleanup_ended: Bool = false,
 }
@@ -99,10 +99,14 @@ pub fn Recorder.take_before_stall(edit self, stage: Int) -> List<u8>? {
   @unheard_at_stall.swap_remove(stage)
 }
 
-// Notes that a process under the stage has been seen outside the runner's process group.
-pub fn Recorder.note_own_group(edit self, stage: Int) { @stages_with_own_group.add(stage) }
+// Notes that the stage has been seen with a process that a signal to the runner's group could miss.
+pub fn Recorder.note_may_miss_signal(edit self, stage: Int) {
+  @stages_that_may_miss_signal.add(stage)
+}
 
-pub fn Recorder.has_own_group(self, stage: Int) -> Bool { @stages_with_own_group.has(stage) }
+pub fn Recorder.may_miss_signal(self, stage: Int) -> Bool {
+  @stages_that_may_miss_signal.has(stage)
+}
 
 pub fn Recorder.interruption(self) -> SignalKind? { timeline.interruption(@recorded) }
 
