@@ -72,3 +72,17 @@ for name in INT QUIT; do
   prints tidied
   says "interrupted by SIG$name"
 done
+
+# A parent pauses itself a little after it sees its child pause, like su on a busy machine.
+cat > parent.py << 'END'
+import os, signal, time
+signal.signal(signal.SIGTERM, lambda *_: None)
+child = os.spawnlp(os.P_NOWAIT, "sleep", "sleep", "20")
+while os.WIFSTOPPED(os.waitpid(child, os.WUNTRACED)[1]):
+    time.sleep(0.01)
+    os.kill(os.getpid(), signal.SIGSTOP)
+END
+run 124 -q --stall 1 'python3 parent.py'
+says 'the pipeline stalled at stage 1.'
+run 143 -q 'sleep 1; kill -TERM $PPID' 'python3 parent.py'
+says 'interrupted by SIGTERM'
