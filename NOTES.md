@@ -31,6 +31,7 @@
 12. A stalled run never looks successful, and always names a cause. A waiting stage is never that cause.
 13. Stopping a stalled run keeps every rule for stopping a run.
 14. A code is only ever allowed for the stage that I gave it for.
+15. A run never hangs because the runner paused something.
 
 ## Other rules
 - Each stage is run by `/bin/sh -c`. A `|` inside one is that stage's own business, and isn't watched.
@@ -66,6 +67,8 @@
 - The processes under the stages are paused by SIGSTOP while the signal is sent, and then get SIGCONT.
   So `--events` doesn't list a SIGSTOP that comes after an interruption or a stall. With thousands of
   processes the pause can outlast 200 ms, and a second SIGINT during it may leave some of them stopped.
+- A process that was told to stop, by the runner or with its group, is resumed within about 20 ms whenever
+  it's paused, for as long as the run lasts. If nothing else holds the run, it lasts up to 250 ms for that.
 - A process that had the signal with the runner's whole group, as from `timeout`, isn't sent it again,
   unless it's recent. Nor is it sent SIGTERM after SIGINT or SIGQUIT, unless it's recent or ignores that
   signal. To find that out, the runner keeps two idle shells in its group during a run.

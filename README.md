@@ -67,7 +67,8 @@ judged as usual, and so is the same code from another stage. A stalled or interr
 SIGTERM, SIGHUP, SIGINT or SIGQUIT stops a run. The runner passes that on to each stage's shell and
 every process under it, at any depth and in any process group, even if the shells above it trap or
 ignore the signal. Each gets it before its input can end, so a loader won't take half of its rows for
-all of them. The runner then waits, reports, and ends by the signal.
+all of them. The runner then waits, reports, and ends by the signal. Meanwhile it resumes any of them
+that it finds paused, since a parent like `su` pauses itself when the runner briefly pauses its child.
 
 A command that a trap starts in order to clean up isn't signaled while its shell waits for it. There
 are two limits:
@@ -276,6 +277,7 @@ ends, or that it never panics. That every stage has ended before the diagnosis i
 - whether a stage had written or closed its output, and whether the runner's own reader has left
 - passing on the stages' messages (and slow/ tries a reader that stalls for a minute)
 - catching signals, finding the processes to pass them on to, and that each is told before its input ends
+- resuming a process that pauses after it was told to stop
 - leaving cleanup, daemons and other programs' processes alone, and waiting for cleanup
 - when a run stalls: never within SECONDS of a byte, nor for time suspended, nor after an interruption
 - how the links and messages stood at a stall, and giving up on links that only daemons hold

@@ -82,6 +82,7 @@ fn stop_stages(stages: [ChildId], received: SignalKind, witness: Witness, counte
   }
 
   told = request.send(Set.of(roots))
+  Journal.note_told(told)
 
   // If the system won't let processes be looked up, the stages themselves are still stopped.
   for stage in reverse stages {

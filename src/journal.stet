@@ -1,6 +1,7 @@
 // The timeline of a run in progress, which all the tasks that watch it add to.
 import tasks
 import unix { SignalKind }
+import ./processes { Id }
 import ./timeline { Entry, Event, StageEvent }
 
 pub shared port Journal = Recorder {
@@ -19,6 +20,9 @@ pub shared port Journal = Recorder {
   interruption,
   has_stalled,
   must_stop,
+  note_told,
+  forget_told,
+  told,
   note_left,
   has_left,
   note_cleanup_over,
@@ -37,6 +41,7 @@ pub type Recorder {
   early_messages: Map<Int, List<u8>> = Map(),  // by stage
   unheard_at_stall: Map<Int, List<u8>> = Map(),
   stages_that_may_miss_signal: Set<Int> = Set(),
+  told_to_stop: Set<Id> = Set(),
   stages_that_left: Set<Int> = Set(),
   has_cleanup_ended: Bool = false,
 }
@@ -113,6 +118,13 @@ pub fn Recorder.interruption(self) -> SignalKind? { timeline.interruption(@recor
 pub fn Recorder.has_stalled(self) -> Bool { timeline.find_stall(@recorded) is not none }
 
 pub fn Recorder.must_stop(self) -> Bool { @interruption() is not none or @has_stalled() }
+
+// Notes the processes that have been told to stop. Each is forgotten once it's known to have ended.
+pub fn Recorder.note_told(edit self, ids: [Id]) { @told_to_stop.extend(ids) }
+
+pub fn Recorder.forget_told(edit self, id: Id) { _ = @told_to_stop.swap_remove(id) }
+
+pub fn Recorder.told(self) -> List<Id> { @told_to_stop.keys() }
 
 // Notes that a stalled run's stage has ended, with all that it ran apart from daemons.
 pub fn Recorder.note_left(edit self, stage: Int) {

@@ -9,6 +9,10 @@ import ./sweep { Request }
 // Linux gives no notice of a new orphan, so they have to be looked for.
 const orphan_poll = 20ms
 
+// A signal to the group can orphan a process before the runner can adopt it, so it isn't waited
+// for. But the runner stays this long while it lives, in case it's about to pause itself.
+const settling_time = 250ms
+
 // An orphan doesn't show where it came from. So if there `may_be_strangers`, only those that were
 // `seen` under a stage count. After a stall, `origins` has the stage that each process was seen
 // under.
@@ -74,6 +78,7 @@ fn Orphans.note_origin(edit self, child: Int, stage: Int) {
 pub fn Orphans.see_out(edit self, request: Request, told: [Id]) {
   @seen.extend(told)
   var signaled = Set.of(told), handled = Set<Int>()
+  settled_at = Clock.monotonic() + settling_time
   while tasks.sleep(orphan_poll) is :woke {
     if Journal.has_stalled() { @note_departures() }
 
@@ -83,7 +88,11 @@ pub fn Orphans.see_out(edit self, request: Request, told: [Id]) {
     new = pids.filter(pid => not handled.has(pid))
     handled.extend(new)
     untold = new.filter_map(pid => processes.own_child(pid)?.id).filter(id => not signaled.has(id))
-    if not untold.is_empty() { signaled.extend(request.send(Set.of(untold))) }
+    if not untold.is_empty() {
+      newly_told = request.send(Set.of(untold))
+      Journal.note_told(newly_told)
+      signaled.extend(newly_told)
+    }
 
     // A background command ignores the keyboard's signals, so one in the group may never end.
     are_any_left = if request.is_from_keyboard {
@@ -92,7 +101,8 @@ pub fn Orphans.see_out(edit self, request: Request, told: [Id]) {
       not pids.is_empty()
     }
 
-    if have_ended and not are_any_left { break }
+    has_settled = Journal.told().is_empty() or Clock.monotonic() >= settled_at
+    if have_ended and not are_any_left and has_settled { break }
 
     // If the system won't let processes be looked up, the orphans themselves are still stopped.
     for pid in new {

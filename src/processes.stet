@@ -61,6 +61,11 @@ pub fn look_up(pid: Int) -> Entry? {
   if Processes.read(pid) is :ok(entry) { entry } else { none }
 }
 
+// A process that the system hides counts as ended.
+pub fn state_of(id: Id) -> State {
+  if look_up(id.pid) is some(process) and process.id == id { process.state } else { :ended }
+}
+
 pub fn own_child(pid: Int) -> Entry? { child_of(Process.pid(), pid) }
 
 // The parent is checked, since the ID may have been reused, or /proc may be another namespace's.

@@ -9,6 +9,7 @@ import ./error_stream { ErrorStream, Messages }
 import ./interruption
 import ./journal { Journal, Recorder, record }
 import ./link { Link }
+import ./resumer
 import ./run { Run }
 import ./stall { Stall }
 import ./status { Status }
@@ -60,8 +61,14 @@ fn run_stages(
   var stages = List<Stage>()
   for index, command in commands { stages.push(start_stage(index, commands.size, command)) }
 
-  streams =
-    tasks.all(() => see_through(stages, stall_limit, allowances), () => watch_errors(stages, echo))
+  streams = tasks.cancel_when(
+    () => tasks.all(
+      () => see_through(stages, stall_limit, allowances),
+      () => watch_errors(stages, echo),
+    ),
+    resumer.keep_resuming,
+  )
+
   Journal.enter(:drained)
   streams
 }
