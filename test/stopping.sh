@@ -86,3 +86,21 @@ run 124 -q --stall 1 'python3 parent.py'
 says 'the pipeline stalled at stage 1.'
 run 143 -q 'sleep 1; kill -TERM $PPID' 'python3 parent.py'
 says 'interrupted by SIGTERM'
+
+# A service that cleanup restarts is neither killed nor waited for, after a stall or a signal.
+echo 'sleep 2; echo up > state' > server.sh
+comes_up() {
+  [ ! -e state ] || fail "the run waited for the service"
+  timeout 20 sh -c "$(until_file state)" || fail "the service was killed"
+  rm state
+}
+
+run 124 -q --stall 0.5 "trap '(sleep 2; echo up > state) >/dev/null 2>&1 & exit 1' TERM; sleep 20"
+says 'the pipeline stalled at stage 1.'
+comes_up
+
+printf '%s\n' "trap 'trap : TERM; setsid -f sh server.sh </dev/null >/dev/null 2>&1; exit 1' TERM" \
+  'sleep 20' > backup.sh
+run 124 "timeout 1 '$PROGRAM' -q '. ./backup.sh' cat"
+says 'interrupted by SIGTERM'
+comes_up
