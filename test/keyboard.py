@@ -69,7 +69,14 @@ for number in KEYS:
     press(number, f"trap 'timeout 9 sleep 0.3 && echo > tidied; exit 1' INT QUIT; echo > ready; {IDLE}")
     wait_for("tidied")
 
-    # So does the cleanup of a command that's told to stop, under an orphan that isn't.
+    # A service that it starts there is left running.
+    press(number, "trap 'sleep 0.2; setsid sleep 30 2> /dev/null & echo $! > left; sleep 0.1; exit 1' INT QUIT;"
+          f" echo > ready; {IDLE}")
+    pid = int(wait_for("left"))
+    assert is_running(pid)
+    os.kill(pid, signal.SIGKILL)
+
+    # Cleanup also finishes in a command that's told to stop, under an orphan that isn't.
     tidy = f"trap 'trap : TERM; sleep 0.6; echo > tidied; exit 1' TERM; echo > ready; {IDLE}"
     press(number, f"trap 'sleep 0.2; exit 1' INT QUIT; (timeout 30 sh -c {shlex.quote(tidy)}; true) & wait")
     os.remove("tidied")
