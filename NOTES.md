@@ -26,7 +26,8 @@
    on as SIGTERM, but only to the stages' processes outside the runner's group. I accept that in
    `'dump | timeout 9 load'`, as one stage, a signal to the whole group can end the input first.
 9. The runner never signals a process that no stage started.
-10. Stopping a run doesn't cut a stage's cleanup short.
+10. Stopping a run neither cuts a stage's cleanup short nor kills a service that it started, within the
+    limits that README.md gives.
 11. A run is never stopped as stalled if a byte passed along a link within the last SECONDS.
 12. A stalled run never looks successful, and always names a cause. A waiting stage is never that cause.
 13. Stopping a stalled run keeps every rule for stopping a run.
@@ -78,6 +79,11 @@
   the runner's group, or one that ignores SIGINT or SIGQUIT when the runner doesn't, as bash does.
 - If an interrupting signal kills a stage's shell, the runner waits up to five more seconds for that
   stage's standard error to close, so that a command that got the signal too can finish cleaning up.
+- What cleanup leaves behind gets 150 to about 200 ms to let go of the run's pipes, and an end of input
+  that falls due meanwhile waits for that. A link counts even if the runner has closed its own side. The
+  runner's own input and output don't count.
+- An orphan that /proc hides altogether is a daemon, since its age is hidden too. But if /proc doesn't even
+  show the stages, every orphan is signaled and waited for.
 - Children that the runner began with, as in `2> >(logger)`, are never signaled or waited for, and
   nor is anything that they start. If it has any, or is process 1, a command that's left behind while
   the run is stopping is only signaled if it was seen under a stage, which can take 20 ms.

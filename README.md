@@ -78,6 +78,15 @@ are two limits:
 - **A process whose parent had already ended is taken for a daemon.** It and its children are left
   alone.
 
+**If cleanup starts a service, redirect the service's streams,** as in
+`trap 'server </dev/null >>server.log 2>&1 & exit 1' TERM`. A command that passed for cleanup and then
+loses its parent is a daemon, and it and its children are neither signaled nor waited for. But if it or a
+process under it still holds a link or a stage's standard error 150 ms or so later, it's stopped and
+waited for like the rest of the stage.
+- A shell function that's run with redirections keeps copies of its old streams. Write `(serve) >log 2>&1 &`.
+- If the system won't show what a command holds, it's a daemon. That goes for another user's, and for
+  every one before Linux 5.14. Looking under it needs `/proc/PID/task/TID/children`.
+
 If the system won't let the runner see or signal a process, as under `sudo`, that one isn't told. The
 runner still signals the others, waits and reports.
 
@@ -279,6 +288,7 @@ ends, or that it never panics. That every stage has ended before the diagnosis i
 - catching signals, finding the processes to pass them on to, and that each is told before its input ends
 - resuming a process that pauses after it was told to stop
 - leaving cleanup, daemons and other programs' processes alone, and waiting for cleanup
+- telling a service that cleanup started from a command that still holds one of the run's pipes
 - when a run stalls: never within SECONDS of a byte, nor for time suspended, nor after an interruption
 - how the links and messages stood at a stall, and giving up on links that only daemons hold
 - carrying on when the system refuses a signal, which is tried on a fake

@@ -7,7 +7,7 @@ import unix { Process, SignalKind, Terminal }
 import ./census
 import ./journal { Journal }
 import ./orphans { Orphans }
-import ./processes { Id }
+import ./processes { Id, OpenFile }
 import ./sweep { Request }
 import ./timeline { signal_lag }
 import ./witness { Witness }
@@ -31,8 +31,9 @@ pub fn listen() {
 }
 
 // Waits for a request to stop, and passes it on to the stages and the commands that they run. A
-// stall counts as a SIGTERM, and no later request is passed on.
-pub fn forward_to(stages: [ChildId]) {
+// stall counts as a SIGTERM, and no later request is passed on. `pipes` are the links and the
+// stages' standard errors.
+pub fn forward_to(stages: [ChildId], pipes: Set<OpenFile>) {
   witness = Witness.start()
   (counted, _) = tasks.cancel_when(
     () => tasks.all(() => census.keep(stages), () => witness.forget_early_death()),
@@ -52,16 +53,22 @@ pub fn forward_to(stages: [ChildId]) {
       Journal.interruption() else return
     }
 
-    stop_stages(stages, received, witness, counted)
+    stop_stages(stages, pipes, received, witness, counted)
   })
 }
 
-fn stop_stages(stages: [ChildId], received: SignalKind, witness: Witness, counted: [Id]) {
+fn stop_stages(
+  stages: [ChildId],
+  pipes: Set<OpenFile>,
+  received: SignalKind,
+  witness: Witness,
+  counted: [Id],
+) {
   // A shell that gets SIGINT assumes that its command did too, and goes on waiting for it.
   signal: SignalKind = if received is :hup { :hup } else { :term }
   is_from_keyboard = came_from_keyboard(received)
   var recent_since = processes.ticks_ago(signal_lag)
-  var orphans = Orphans.adopt(stages)
+  var orphans = Orphans.adopt(stages, pipes)
   _ = tasks.sleep(group_lag)
   witnessed = witness.dismiss()
   other_signal = if witnessed is some(:int | :quit) { witnessed } else { none }
@@ -73,15 +80,14 @@ fn stop_stages(stages: [ChildId], received: SignalKind, witness: Witness, counte
 
   request = Request { signal, recent_since, told_group, other_signal, is_from_keyboard }
 
-  children = stages.map(stage => Exec.pid(stage)) + orphans.survey()
-  var roots = children.filter_map(pid => processes.own_child(pid)?.id)
+  shells = stages.filter_map(stage => processes.own_child(Exec.pid(stage))?.id)
+  var parentless = orphans.survey().filter_map(pid => processes.own_child(pid)?.id)
 
   // These may have lost their parents to the signal itself, which doesn't make them daemons.
-  if told_group is not none {
-    roots.append(counted.filter(id => not request.is_recent(id)))
-  }
+  if told_group is not none { parentless.extend(counted) }
 
-  told = request.send(Set.of(roots))
+  // A recent one may be a service that a trap has already started.
+  told = request.send(Set.of(shells + parentless.filter(id => not request.is_recent(id))))
   Journal.note_told(told)
 
   // If the system won't let processes be looked up, the stages themselves are still stopped.

@@ -23,6 +23,8 @@ pub shared port Journal = Recorder {
   note_told,
   forget_told,
   told,
+  note_undecided,
+  undecided,
   note_left,
   has_left,
   note_cleanup_over,
@@ -42,6 +44,7 @@ pub type Recorder {
   unheard_at_stall: Map<Int, List<u8>> = Map(),
   stages_that_may_miss_signal: Set<Int> = Set(),
   told_to_stop: Set<Id> = Set(),
+  undecided_orphans: Set<Int> = Set(),
   stages_that_left: Set<Int> = Set(),
   has_cleanup_ended: Bool = false,
 }
@@ -126,6 +129,14 @@ pub fn Recorder.forget_told(edit self, id: Id) { _ = @told_to_stop.swap_remove(i
 
 pub fn Recorder.told(self) -> List<Id> { @told_to_stop.keys() }
 
+// Notes which orphans are now being given time to let go of the run's pipes, by their process IDs.
+pub fn Recorder.note_undecided(edit self, take pids: Set<Int>) {
+  if pids != @undecided_orphans { changed.wake_all() }
+  @undecided_orphans = pids
+}
+
+pub fn Recorder.undecided(self) -> Set<Int> { @undecided_orphans }
+
 // Notes that a stalled run's stage has ended, with all that it ran apart from daemons.
 pub fn Recorder.note_left(edit self, stage: Int) {
   if @stages_that_left.add(stage) { changed.wake_all() }
@@ -157,6 +168,12 @@ pub fn await_interruption(limit: Duration) {
 
 // Waits until the run has been interrupted or has stalled, or the task is canceled.
 pub fn await_reason_to_stop() { _ = changed.wait_until(forever, () => Journal.must_stop()) }
+
+// Waits until each orphan that's undecided now has been told to stop, or needn't be.
+pub fn await_undecided_orphans() {
+  pids = Journal.undecided()
+  _ = changed.wait_until(forever, () => not Journal.undecided().has_any(pids))
+}
 
 pub fn record(stage: Int, event: StageEvent) {
   claim Journal.add.calls.size == 1

@@ -183,6 +183,7 @@ fn Link.pass_on_end(self) {
   if Journal.must_stop() {
     journal.await_phase(:stopping)
     _ = tasks.sleep(250ms)  // A recent command is only signaled once its parent has ended.
+    journal.await_undecided_orphans()
   }
 
   is_reader_there = Net.peek(@sink) is :quiet
@@ -203,6 +204,7 @@ fn Link.abandon(self) {
     },
   )
 
+  journal.await_undecided_orphans()
   record(@writer, :link_abandoned)
 }
 

@@ -3,7 +3,8 @@ import exec { ChildId, Exec }
 import tasks
 import unix { Process }
 import ./journal { Journal }
-import ./processes { Id }
+import ./processes { Id, OpenFile }
+import ./services { Services, Verdict }
 import ./sweep { Request }
 
 // Linux gives no notice of a new orphan, so they have to be looked for.
@@ -15,22 +16,25 @@ const settling_time = 250ms
 
 // An orphan doesn't show where it came from. So if there `may_be_strangers`, only those that were
 // `seen` under a stage count. After a stall, `origins` has the stage that each process was seen
-// under.
+// under. The `daemons` no longer count as orphans.
 pub type Orphans {
   stages: List<ChildId>,
   may_be_strangers: Bool,
+  services: Services,
+  daemons: Set<Int> = Set(),
   seen: Set<Id> = Set(),
   origins: Map<Id, Int> = Map(),
 }
 
 // If the system can't do this, there are just no orphans.
-pub fn Orphans.adopt(stages: [ChildId]) -> Orphans {
+pub fn Orphans.adopt(stages: [ChildId], pipes: Set<OpenFile>) -> Orphans {
   _ = Exec.adopt_orphans()
 
   // The runner may have begun with children of its own, such as the logger in `2> >(logger)`. Their
   // orphans come to it too, and so do a whole container's if it's process 1.
   is_childless = Exec.adopted() is :ok(pids) and pids.is_empty()
-  var orphans = Orphans { stages, may_be_strangers: not is_childless or Process.pid() == 1 }
+  may_be_strangers = not is_childless or Process.pid() == 1
+  var orphans = Orphans { stages, may_be_strangers, services: Services.new(pipes) }
   _ = orphans.survey()
   if Journal.has_stalled() { orphans.note_departures() }
   orphans
@@ -38,7 +42,8 @@ pub fn Orphans.adopt(stages: [ChildId]) -> Orphans {
 
 // Returns the process IDs of the running orphans, and notes what's under them and the stages.
 pub fn Orphans.survey(edit self) -> List<Int> {
-  :ok(children) = Exec.adopted() else return []
+  :ok(adopted) = Exec.adopted() else return []
+  children = adopted.filter(pid => not @daemons.has(pid))
   if not @may_be_strangers { return children }
 
   own = children.filter(pid => processes.own_child(pid) is some(child) and @seen.has(child.id))
@@ -74,10 +79,30 @@ fn Orphans.note_origin(edit self, child: Int, stage: Int) {
   for process in processes.with_descendants(top) { @origins[process.id] = stage }
 }
 
-// Waits for the stages and their orphans, and signals each orphan that hasn't been `told`.
+// Only an orphan that passed for cleanup can be a daemon. That's one that's recent, and hasn't been
+// `signaled`.
+fn Orphans.judge(
+  edit self,
+  pid: Int,
+  request: Request,
+  signaled: Set<Id>,
+  now: MonotonicTime,
+) -> Verdict {
+  if processes.own_child(pid) is some(orphan) {
+    passed_for_cleanup = request.is_recent(orphan.id) and not signaled.has(orphan.id)
+    return if passed_for_cleanup { @services.judge(orphan, now) } else { :left_running }
+  }
+
+  // If even the stages can't be looked up, this is just a command that the sweep couldn't find.
+  is_blind = @stages.all(stage => processes.own_child(Exec.pid(stage)) is none)
+  if is_blind or signaled.any(id => id.pid == pid) { :left_running } else { :daemon }
+}
+
+// Waits for the stages and their orphans, and signals each orphan that hasn't been `told`. It does
+// neither for a daemon.
 pub fn Orphans.see_out(edit self, request: Request, told: [Id]) {
   @seen.extend(told)
-  var signaled = Set.of(told), handled = Set<Int>()
+  var signaled = Set.of(told), handled = Set<Int>(), was_done = false
   settled_at = Clock.monotonic() + settling_time
   while tasks.sleep(orphan_poll) is :woke {
     if Journal.has_stalled() { @note_departures() }
@@ -85,7 +110,16 @@ pub fn Orphans.see_out(edit self, request: Request, told: [Id]) {
     // This is asked first, so that the list has the orphans of every stage that counts as ended.
     have_ended = @stages.all(stage => Exec.has_ended(stage))
     pids = @survey()
-    new = pids.filter(pid => not handled.has(pid))
+    now = Clock.monotonic()
+    var new = List<Int>(), undecided = Set<Int>()
+    for pid in pids.filter(pid => not handled.has(pid)) {
+      match @judge(pid, request, signaled, now) {
+        :daemon => @daemons.add(pid)
+        :undecided => undecided.add(pid)
+        :left_running => new.push(pid)
+      }
+    }
+
     handled.extend(new)
     untold = new.filter_map(pid => processes.own_child(pid)?.id).filter(id => not signaled.has(id))
     if not untold.is_empty() {
@@ -94,15 +128,21 @@ pub fn Orphans.see_out(edit self, request: Request, told: [Id]) {
       signaled.extend(newly_told)
     }
 
+    Journal.note_undecided(undecided)
+
     // A background command ignores the keyboard's signals, so one in the group may never end.
     are_any_left = if request.is_from_keyboard {
-      signaled.keys().any(id => is_running_outside_group(id, request))
+      not undecided.is_empty() or signaled.keys().any(id => is_running_outside_group(id, request))
     } else {
-      not pids.is_empty()
+      pids.any(pid => not @daemons.has(pid))
     }
 
-    has_settled = Journal.told().is_empty() or Clock.monotonic() >= settled_at
-    if have_ended and not are_any_left and has_settled { break }
+    has_settled = Journal.told().is_empty() or now >= settled_at
+    is_done = have_ended and not are_any_left and has_settled
+
+    // What looked like a daemon may only have been ending, and have left orphans since the survey.
+    if is_done and (was_done or @daemons.is_empty()) { break }
+    was_done = is_done
 
     // If the system won't let processes be looked up, the orphans themselves are still stopped.
     for pid in new {

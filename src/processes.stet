@@ -21,6 +21,9 @@ pub data Entry {
   ignored: u64,
 }
 
+// Both ends of a pipe are the same file.
+pub data OpenFile { mount: Int, inode: Int }
+
 const tick = 10ms
 
 pub port Processes {
@@ -95,6 +98,28 @@ fn children(parent: Int) -> List<Entry> {
   found
 }
 
+// Leaves out any that the system won't show. This reads fdinfo, since the links in fd lead out of
+// /proc, and so out of this program's limits.
+pub fn open_files(pid: Int) -> Set<OpenFile> {
+  var found = Set<OpenFile>()
+  for descriptor in io.list_names("/proc/{pid}/fdinfo") catch _ { return found } {
+    info = io.read("/proc/{pid}/fdinfo/{descriptor}") catch _ { continue }
+    found.add(parse_fdinfo(info) else continue)
+  }
+
+  found
+}
+
+// Linux has given the inode since 5.14.
+fn parse_fdinfo(info: [u8]) -> OpenFile? {
+  OpenFile { mount: try number_after(info, "mnt_id:"), inode: try number_after(info, "ino:") }
+}
+
+fn number_after(info: [u8], label: [u8]) -> Int? {
+  line = try info.split('\n').first_where(line => line.starts_with(label))
+  line[label.size..].trim().to_int()
+}
+
 // Returns the start time of a process that began that long ago.
 pub fn ticks_ago(age: Duration) -> Int {
   (Process.read_clock(:since_boot) / 1000 - age.micros()) / tick.micros()
@@ -152,3 +177,9 @@ test "a process's name can't pass for its other fields" {
 }
 
 expect parse_stat("") is none
+
+expect parse_fdinfo("pos:\t0\nflags:\t01\nmnt_id:\t15\nino:\t204326\n")
+  == OpenFile { mount: 15, inode: 204326 }
+
+expect parse_fdinfo("pos:\t0\nflags:\t02\nmnt_id:\t15\ntfd: 5 events: 19 pos:0 ino:2 sdev:e\n")
+  is none

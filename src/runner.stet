@@ -4,11 +4,13 @@ import net { ConnId }
 import sockets { Sockets }
 import system
 import tasks
+import unix { Process }
 import ./allowance { Allowance }
 import ./error_stream { ErrorStream, Messages }
 import ./interruption
 import ./journal { Journal, Recorder, record }
 import ./link { Link }
+import ./processes { OpenFile }
 import ./resumer
 import ./run { Run }
 import ./stall { Stall }
@@ -58,12 +60,17 @@ fn run_stages(
   journal.await_phase(:running)  // No stage starts until signals are being caught.
 
   echo = if is_quiet { none } else { own_stream(:error) }
+  inherited = processes.open_files(Process.pid())
   var stages = List<Stage>()
   for index, command in commands { stages.push(start_stage(index, commands.size, command)) }
 
+  // The runner has one end of each link's pipes and of each standard error, and has closed none
+  // yet.
+  pipes = processes.open_files(Process.pid()).difference(inherited)
+
   streams = tasks.cancel_when(
     () => tasks.all(
-      () => see_through(stages, stall_limit, allowances),
+      () => see_through(stages, pipes, stall_limit, allowances),
       () => watch_errors(stages, echo),
     ),
     resumer.keep_resuming,
@@ -110,12 +117,17 @@ fn Stage.pipe(self, stream: exec.Stream) -> ConnId {
 }
 
 // Returns what each link carried, once every stage has ended and every link has closed.
-fn see_through(stages: [Stage], stall_limit: Limit?, allowances: [Allowance]) -> List<Tail> {
+fn see_through(
+  stages: [Stage],
+  pipes: Set<OpenFile>,
+  stall_limit: Limit?,
+  allowances: [Allowance],
+) -> List<Tail> {
   (links, _) = tasks.cancel_when(
     () => tasks.all(() => relay_links(stages), () => await_exits(stages, allowances)),
     () => {
       _ = tasks.all(
-        () => interruption.forward_to(stages.map(stage => stage.child.id())),
+        () => interruption.forward_to(stages.map(stage => stage.child.id()), pipes),
         () => if stall_limit is some(limit) { watch_for_stall(stages, limit) },
       )
       _ = tasks.sleep(forever)  // Returning would cancel the watch on the stages.

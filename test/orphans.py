@@ -53,11 +53,12 @@ for send in os.kill, os.killpg:
     check_survivor(send)
 
 # What a stage leaves behind as it stops is signaled and waited for, with a bystander or without. Here
-# that's a recent command, which has to be left alone for as long as its shell lives.
+# that's a recent command, which has to be left alone for as long as its shell lives. It's no daemon,
+# since it holds the stage's standard error.
 with open("late.sh", "w") as file:
     file.write(f"trap 'rm gone && sleep 0.1 && echo > told; exit 1' TERM; {until_file('never')}")
 
-LATE = "sh late.sh 2> /dev/null & sleep 0.3; echo > gone; exit 1"
+LATE = "sh late.sh & sleep 0.3; echo > gone; exit 1"
 for bystander in None, "sleep 2":
     stop(f"trap '{LATE}' TERM; {IDLE}", bystander)
     assert os.path.exists("told"), bystander
