@@ -55,7 +55,8 @@
 - A stage's standard error is always a pipe. The stage runs on if nobody reads the runner's own.
 - The run is over when every stage has exited and every link has closed. A process that was left
   behind isn't killed, but its standard error is closed then.
-- The report shows a cause's last 10 lines of errors, and its last 5 lines of data, or 64 bytes in hex.
+- The report shows 64 bytes of data in hex if the last 400 have a zero byte or many control characters.
+- White space at the end of a stage's error messages is left out. Over 4 KB of it can crowd out earlier lines.
 - SIGTERM, SIGHUP, SIGINT or SIGQUIT interrupts the run. Stages that fail from then on, or within the
   100 ms before, aren't blamed. The runner waits for them, reports, and ends by that signal. A second
   SIGINT, 200 ms or more later, or a SIGTERM five seconds later, ends it with no report, and the

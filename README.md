@@ -27,7 +27,9 @@ place of writing `|` between them:
     3      date -f - +%A      exited with 1              FAILED                              20
     4      test $(wc -l) = 3  exited with 1              choked on cut-off input              -
 
-The report goes to standard error, and only when the pipeline fails.
+The report goes to standard error, and only when the pipeline fails. It shows a cause's last 10 lines of
+errors and last 5 lines of data, whole if each has at most 2,000 bytes before its newline. With longer
+lines there may be fewer, and `...` marks a missing start. Binary data is shown in hex.
 
 | Option | |
 |-|-|
@@ -292,4 +294,4 @@ ends, or that it never panics. That every stage has ended before the diagnosis i
 - when a run stalls: never within SECONDS of a byte, nor for time suspended, nor after an interruption
 - how the links and messages stood at a stall, and giving up on links that only daemons hold
 - carrying on when the system refuses a signal, which is tried on a fake
-- the report's wording, and that it agrees with the diagnosis
+- the report's wording and excerpts, and that it agrees with the diagnosis

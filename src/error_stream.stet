@@ -16,6 +16,8 @@ const broken_pipe_phrases: List<Text> = [
   "Failure writing output",  // curl
 ]
 
+const longest_phrase_bytes = broken_pipe_phrases.map(phrase => phrase.size).max() else 0
+
 // This leaves time to report, since `docker stop` waits ten seconds.
 const cleanup_time = 5s
 
@@ -151,7 +153,7 @@ fn ErrorStream.read_ahead(self) {
 
 // A phrase may begin in the bytes that came `before`.
 fn mentions_broken_pipe(before: [u8], chunk: [u8]) -> Bool {
-  text = concat([before, chunk])
+  text = concat([before.last_items(longest_phrase_bytes), chunk])
   broken_pipe_phrases.any(phrase => has_phrase(text, phrase))
 }
 

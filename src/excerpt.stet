@@ -3,7 +3,8 @@ import ./tail { Tail }
 
 const message_lines = 10
 const data_lines = 5
-const data_text_bytes = 400
+const whole_line_bytes = 2000  // With longer lines, there may be fewer.
+const sample_bytes = 400       // This much of the end of the data decides whether it's binary.
 const dump_rows = 4
 const row_bytes = 16
 
@@ -12,10 +13,10 @@ pub fn last_messages(stream: Tail) -> List<Text> {
 }
 
 pub fn last_data(stream: Tail) -> List<Text> {
-  bytes = stream.last.last_items(data_text_bytes)
-  if looks_binary(bytes) { return hex_dump(stream) }
+  bytes = stream.last
+  if looks_binary(bytes.last_items(sample_bytes)) { return hex_dump(stream) }
 
-  var lines = last_lines(bytes, data_lines, stream.total > bytes.size)
+  var lines = last_lines(bytes, data_lines, stream.is_partial())
   if not bytes.is_empty() and not bytes.ends_with("\n") { lines.push("(no newline at the end)") }
   lines
 }
@@ -41,9 +42,13 @@ pub fn escape(bytes: [u8]) -> Text {
 fn last_lines(bytes: [u8], limit: Size, is_partial: Bool) -> List<Text> {
   if bytes.is_empty() { return [] }
 
+  // Each line has room for the newline before it, which shows that it's whole.
+  text = bytes.strip_suffix("\n") else bytes
+  shown = text.last_items(limit * (whole_line_bytes + 1))
+  lacks_start = is_partial or shown.size < text.size
   var lines = List<Text>()
-  for line in (bytes.strip_suffix("\n") else bytes).split('\n') {
-    gap = if is_partial and lines.is_empty() { "..." } else { "" }
+  for line in shown.split('\n') {
+    gap = if lacks_start and lines.is_empty() { "..." } else { "" }
     lines.push("| {gap}{escape(line)}")
   }
 

@@ -8,7 +8,7 @@ expect last_data(tail_of("")) == []
 expect last_data(tail_of("\n")) == ["| "]
 expect last_data(tail_of("1\n2\n3\n4\n5\n6\n")) == ["| 2", "| 3", "| 4", "| 5", "| 6"]
 expect last_data(tail_of("a,b\nc,")) == ["| a,b", "| c,", "(no newline at the end)"]
-expect last_data(tail_of("x".repeat(999) + "\n")) == ["| ..." + "x".repeat(399)]
+expect last_data(tail_of("x".repeat(20_000) + "\n")) == ["| ..." + "x".repeat(10_005)]
 expect last_data(tail_of("café\r\n")) == ["| café\\x0d"]
 expect last_data(tail_of(['c', 'a', 'f', 0xe9, '\n'])) == ["| caf\\xe9"]
 expect last_messages(tail_of("oops\n\n")) == ["| oops"]

@@ -1,6 +1,7 @@
 // Keeps the size and the end of a stream that's too long to keep whole.
 
-pub const kept_bytes = 4096
+// This has room for the longest excerpt in a report, and for 4 KB of blank lines after it.
+pub const kept_bytes = 24 << 10
 
 pub type Tail { pub readonly total: Int = 0, pub readonly last: List<u8> = [] }
   claim @last.size == min(@total, kept_bytes)
