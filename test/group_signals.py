@@ -101,3 +101,11 @@ for stop, number in [
     time.sleep(0.2)
     stop(runner, shell)
     report_of(runner, -number)
+
+# A program ignores SIGINT and SIGQUIT while it's in system(), and no longer by the time that the runner
+# looks. It hasn't had the signal, so it's still told to stop.
+CALLER = f"exec {shlex.quote(sys.executable)} -IS -c " + shlex.quote(
+    f"import os, time; os.system({READY!r}); print(file=open('returned', 'w'), flush=True); time.sleep(5)")
+for number in signal.SIGINT, signal.SIGQUIT:
+    report = signal_group(number, [CALLER], "returned")
+    assert "was killed by SIGTERM" in report, report
