@@ -72,8 +72,9 @@
 - A process that was told to stop, by the runner or with its group, is resumed within about 20 ms whenever
   it's paused, for as long as the run lasts. If nothing else holds the run, it lasts up to 250 ms for that.
 - A process that had the signal with the runner's whole group, as from `timeout`, isn't sent it again,
-  unless it's recent. Nor is it sent SIGTERM after SIGINT or SIGQUIT, unless it's recent or ignores that
-  signal. To find that out, the runner keeps two idle shells in its group during a run.
+  unless it's recent. Nor is it sent SIGTERM after SIGINT or SIGQUIT, unless it's recent, ignores that
+  signal or was seen ignoring it about 100 ms before. To find out whether the group was signaled, the runner
+  keeps two idle shells in its group during a run.
 - While a run lasts, the runner looks at what's under the stages every 50 ms, or less often if they
   have over 50 threads. A stage is given the end of its input 100 ms late, in case that end came from a
   signal to the group, if it has been seen with a process that the signal could miss. That's one outside

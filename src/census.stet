@@ -6,7 +6,7 @@ import exec { ChildId, Exec }
 import tasks
 import unix { Process, SignalKind }
 import ./journal { Journal }
-import ./processes { Entry, Id }
+import ./processes { Entry }
 
 const shortest_pause = 50ms
 
@@ -14,13 +14,12 @@ const shortest_pause = 50ms
 const pause_per_thread = 1ms
 
 // Runs until it's canceled, and returns those that were under the stages shortly before.
-pub fn keep(stages: [ChildId]) -> List<Id> {
+pub fn keep(stages: [ChildId]) -> List<Entry> {
   // The latest count may have come between a signal and the cancel.
-  var earlier = List<Id>(), latest = List<Id>(), pause = shortest_pause
+  var earlier = List<Entry>(), latest = List<Entry>(), pause = shortest_pause
   while tasks.sleep(pause) is :woke {
-    found = count(stages)
-    earlier = replace(edit latest, found.map(process => process.id))
-    pause = max(shortest_pause, pause_per_thread * found.sum(process => process.threads))
+    earlier = replace(edit latest, count(stages))
+    pause = max(shortest_pause, pause_per_thread * latest.sum(process => process.threads))
   }
 
   earlier

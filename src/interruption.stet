@@ -7,7 +7,7 @@ import unix { Process, SignalKind, Terminal }
 import ./census
 import ./journal { Journal }
 import ./orphans { Orphans }
-import ./processes { Id, OpenFile }
+import ./processes { Entry, OpenFile }
 import ./sweep { Request }
 import ./timeline { signal_lag }
 import ./witness { Witness }
@@ -62,7 +62,7 @@ fn stop_stages(
   pipes: Set<OpenFile>,
   received: SignalKind,
   witness: Witness,
-  counted: [Id],
+  counted: [Entry],
 ) {
   // A shell that gets SIGINT assumes that its command did too, and goes on waiting for it.
   signal: SignalKind = if received is :hup { :hup } else { :term }
@@ -78,13 +78,22 @@ fn stop_stages(
   // After a stall with no signal, no trap has run, so nothing is cleanup yet.
   if Journal.interruption() is none and not is_group_told { recent_since = processes.ticks_ago(0s) }
 
-  request = Request { signal, recent_since, told_group, other_signal, is_from_keyboard }
+  ignoring = counted.filter(process => other_signal is some(other) and process.ignores(other))
+  were_ignoring = Set.of(ignoring.map(process => process.id))
+  request = Request {
+    signal,
+    recent_since,
+    told_group,
+    other_signal,
+    were_ignoring,
+    is_from_keyboard,
+  }
 
   shells = stages.filter_map(stage => processes.own_child(Exec.pid(stage))?.id)
   var parentless = orphans.survey().filter_map(pid => processes.own_child(pid)?.id)
 
   // These may have lost their parents to the signal itself, which doesn't make them daemons.
-  if told_group is not none { parentless.extend(counted) }
+  if told_group is not none { parentless.append(counted.map(process => process.id)) }
 
   // A recent one may be a service that a trap has already started.
   told = request.send(Set.of(shells + parentless.filter(id => not request.is_recent(id))))

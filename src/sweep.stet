@@ -13,13 +13,14 @@ const patience = 80ms
 // A command that began at `recent_since` or later may be a trap's cleanup, since a signal to the
 // whole group can reach a shell before the runner has noticed its own copy. If the signal is known
 // to have gone to a process group, that's the `told_group`. If that group had SIGINT or SIGQUIT
-// instead, that's its `other_signal`. If the request `is_from_keyboard`, none of that group is sent
-// this one.
+// instead, that's its `other_signal`, which some processes `were_ignoring` shortly before. If the
+// request `is_from_keyboard`, none of that group is sent this one.
 pub data Request {
   signal: SignalKind,
   recent_since: Int,
   told_group: Int?,
   other_signal: SignalKind? = none,
+  were_ignoring: Set<Id> = Set(),
   is_from_keyboard: Bool = false,
 } where signal is :term | :hup
 
@@ -133,10 +134,11 @@ fn Request.may_be_cleanup(self, process: Entry, parent: Target) -> Bool {
 }
 
 // A recent process may have begun after its group was signaled. One that a shell starts with `&`
-// ignores SIGINT and SIGQUIT.
+// ignores SIGINT and SIGQUIT, and one in system() does until its command has died of them.
 fn Request.has_reached(self, process: Entry) -> Bool {
   if @leaves_to_terminal(process) { return true }
   if @other_signal is some(other) and process.ignores(other) { return false }
+  if @were_ignoring.has(process.id) { return false }
   process.group == @told_group and not @is_recent(process.id)
 }
 
