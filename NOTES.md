@@ -1,10 +1,10 @@
 # Notes
 
 ## Open questions
-- **Should a stalled last stage that had exited with 0 rank as cut, if the runner's own reader had left?**
-  The rule under Stalls says so, but the runner doesn't look for that cut at an exit with 0. So such a
-  stage can be named ahead of another stalled one. With an allowed code it does look, as `--events` has
-  to stay the same, so the two can be listed in different orders. Mending it changes answers without `--ok`.
+- **Should a bash script be stopped if it carries on after SIGINT to the whole group?** It has had the
+  signal, so it isn't sent SIGTERM. But bash only stops if its command dies of SIGINT too, and one under
+  `timeout` or job control is sent SIGTERM instead. So `bash -c 'timeout 9 load; publish'` goes on to
+  `publish`, as it does after Ctrl-C. The runner can't tell that from cleanup.
 
 ## Rules that must always hold
 1. A stage killed by a broken pipe is never blamed when its reader finished successfully.
@@ -101,7 +101,8 @@
   then blocks its input, the report names what it left behind, so that rules 1 and 12 both hold. That
   cause has code 124, and ranks after every blamed or stalled stage.
 - A stalled or waiting stage hasn't finished successfully, as rule 1 means that, whatever its exit code.
-- A stalled stage whose output had been cut by the stall's time ranks with the blamed stages that were cut.
+- A stalled stage whose output had been cut by the stall's time ranks with the blamed stages that were cut,
+  within the limit that README.md gives for the last stage.
 - An interruption after the stall leaves the headline as it is. Only `--events` lists it.
 - A waiting stage is shown with its last message from before the stall.
 - At a stall no signal has come, so a command doesn't pass for cleanup just for being under 100 ms old.

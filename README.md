@@ -88,6 +88,8 @@ waited for like the rest of the stage.
 - A shell function that's run with redirections keeps copies of its old streams. Write `(serve) >log 2>&1 &`.
 - If the system won't show what a command holds, it's a daemon. That goes for another user's, and for
   every one before Linux 5.14. Looking under it needs `/proc/PID/task/TID/children`.
+- After a signal, any daemon can still hold up the report through streams that it has kept: for as long as
+  it keeps a link open, or for five seconds by standard error.
 
 If the system won't let the runner see or signal a process, as under `sudo`, that one isn't told. The
 runner still signals the others, waits and reports.
@@ -144,7 +146,9 @@ A stage that succeeded counts as running while something it left behind holds on
 These stages' messages are shown as they were at the stall, and a waiting one follows from the same
 cause as the neighbor it waits for. The other stages are judged as below, with these counting as failed.
 A stalled stage ranks as a blamed one that ended at the stall, so an earlier failure can still be the
-culprit. Ties go to the stage nearest the end.
+culprit. Ties go to the stage nearest the end. This has one limit: the runner doesn't look whether its own
+reader has left when the last stage exits with 0. If that stage is then stalled, it can be listed ahead of
+another stalled stage, where with an allowed code it would come after. Both are listed either way.
 
 An interruption before the stall cancels the limit. One after it changes no verdict and isn't passed on,
 and the runner reports and ends by that signal.

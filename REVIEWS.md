@@ -1,5 +1,8 @@
 # Reviews
 
+Bugs 2, 4, 6 and 8 have since been fixed, and a service that cleanup starts is now left alone if its streams
+are redirected. Bugs 1, 3, 5, 7, 9 and 10 are open.
+
 ## 2027-01-06, of commit 7e29d4c
 
 I tried odd forms of `--ok` and `--stall`, 1,000 random pipelines with stalls and allowed codes, 4.4 GB
