@@ -109,3 +109,17 @@ CALLER = f"exec {shlex.quote(sys.executable)} -IS -c " + shlex.quote(
 for number in signal.SIGINT, signal.SIGQUIT:
     report = signal_group(number, [CALLER], "returned")
     assert "was killed by SIGTERM" in report, report
+
+# `timeout` signals the runner and then the group. The runner may have acted on its first copy by the time
+# of the second, and still has to stop a loader outside the group, and report.
+for number in signal.SIGTERM, signal.SIGHUP, signal.SIGINT, signal.SIGQUIT:
+    for gap in 0.001, 0.005, 0.05:
+        runner = start("-q", "sleep 30", "timeout 30 sh -c 'echo > ready; cat; echo > committed'; true")
+        wait_for("ready")
+        time.sleep(0.2)
+        runner.send_signal(number)
+        time.sleep(gap)
+        os.killpg(runner.pid, number)
+        report = report_of(runner, -number)
+        assert report.startswith(f"whichstage: the pipeline was interrupted by {number.name}"), report
+        assert not os.path.exists("committed"), (number, gap)
