@@ -59,7 +59,7 @@
 - White space at the end of a stage's error messages is left out. Over 4 KB of it can crowd out earlier lines.
 - SIGTERM, SIGHUP, SIGINT or SIGQUIT interrupts the run. Stages that fail from then on, or within the
   100 ms before, aren't blamed. The runner waits for them, reports, and ends by that signal. A second
-  SIGINT, 200 ms or more later, or a SIGTERM five seconds later, ends it with no report, and the
+  SIGINT or SIGQUIT, 200 ms or more later, or a SIGTERM five seconds later, ends it with no report, and the
   stages' shells are killed within two seconds.
 - An interrupted stage that shows no broken pipe is listed as interrupted.
 - The stages are sent SIGHUP for a SIGHUP, and SIGTERM for the others. On a terminal, SIGINT and SIGQUIT

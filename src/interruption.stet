@@ -15,9 +15,22 @@ import ./witness { Witness }
 // `timeout` signals the runner first and then the group, which would hit any cleanup begun between.
 const group_lag = 20ms
 
+// So the runner gets two copies. The runtime drops the second, unless it's SIGQUIT, and for SIGINT
+// it does so for this long.
+const copy_time = 200ms
+
 // Records the first request to stop, if one comes before the run is over. Only main's task may
 // call this. A later request has its usual effect.
 pub fn listen() {
+  // The inner level still gets the first SIGQUIT, and there's no moment at which neither is there.
+  sockets.ignore_signals([:quit], () => {
+    signal = await_request() else return
+    Journal.add(Clock.monotonic(), :interrupted(signal))
+    if signal is :quit { _ = tasks.sleep(copy_time) }
+  })
+}
+
+fn await_request() -> SignalKind? {
   (_, received) = sockets.until_signal([:int, :term, :hup, :quit], forever, () => {
     Journal.enter(:running)
 
@@ -27,7 +40,7 @@ pub fn listen() {
     })
   })
 
-  if received is some(signal) { Journal.add(Clock.monotonic(), :interrupted(signal)) }
+  received
 }
 
 // Waits for a request to stop, and passes it on to the stages and the commands that they run. A
