@@ -1,11 +1,5 @@
 # Notes
 
-## Open questions
-- **Should a bash script be stopped if it carries on after SIGINT to the whole group?** It has had the
-  signal, so it isn't sent SIGTERM. But bash only stops if its command dies of SIGINT too, and one under
-  `timeout` or job control is sent SIGTERM instead. So `bash -c 'timeout 9 load; publish'` goes on to
-  `publish`, as it does after Ctrl-C. The runner can't tell that from cleanup.
-
 ## Rules that must always hold
 1. A stage killed by a broken pipe is never blamed when its reader finished successfully.
 2. A failure is only put down to another stage if a closed pipe or an end of input was seen on every

@@ -107,7 +107,8 @@ group that ignores the signal, as a command started with `&` does, is sent SIGTE
   `trap : INT`, and not with `trap '' INT`.
 - A process that ignores the signal can see its input end first, if its writer is in the same stage.
 - A process that catches the signal and carries on isn't stopped. Bash does that after SIGINT if its
-  command ends in some other way, as one outside the group does.
+  command ends in some other way, as one outside the group does. To stop such a script, begin it with
+  `set -e`, or put `&&` between its commands.
 - A shell catches SIGINT even with no trap, so its recent command may pass for cleanup.
 
 If any of the runner's streams is a terminal, those two signals are taken to be the keyboard's, such as

@@ -65,7 +65,15 @@ run 124 "timeout -s INT 1 '$PROGRAM' -q $rows 'bash jobs.sh'" < /dev/null
 prints ''
 says 'interrupted by SIGINT'
 
-# Nor does such a signal cut cleanup short.
+# Bash can carry on after SIGINT, but not with `set -e`, or with `&&` between its commands.
+for script in 'set -e; timeout 9 sleep 5; echo published' 'timeout 9 sleep 5 && echo published'; do
+  echo "$script" > publish.sh
+  run 124 "timeout -s INT 1 '$PROGRAM' -q 'bash publish.sh'" < /dev/null
+  prints ''
+  says 'interrupted by SIGINT'
+done
+
+# SIGINT or SIGQUIT to the group doesn't cut cleanup short.
 printf '%s\n' "trap 'trap : INT QUIT; sleep 0.3 && echo tidied; exit 1' INT QUIT" 'sleep 20' > tidy.sh
 for name in INT QUIT; do
   run 124 "timeout -s $name 1 '$PROGRAM' -q '. ./tidy.sh'" < /dev/null
