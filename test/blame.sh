@@ -80,7 +80,9 @@ says 'nothing connects to the above: stage 2'
 
 # A broken pipe that isn't the stage's output.
 run 141 'echo half; kill -PIPE $$' cat
+prints half
 says 'no stage is to blame'
+says 'Unexplained broken pipe: stage 1'
 
 # The runner's own reader may leave early too.
 for last in cat 'python3 -c "while True: print(1)"'; do
@@ -103,6 +105,10 @@ says 'stage 2 closed its output'
 says 'stage 2 exited with 3'
 says 'stage 3 was stopped by SIGSTOP'
 says 'stage 3 was given the end of its input'
+
+run 3 -q -e 'exec yes' 'read line; echo $line; exit 3'
+prints y
+says 'stage 1 had its output cut'
 
 # The rule about broken pipes holds however the stages are scheduled.
 for round in $(seq 100); do

@@ -22,3 +22,9 @@ run 124 -q --stall 0.5 'seq -f %02000g 99' 'cat >&2; sleep 20'
 shows_lines 15
 says "| $(printf %02000d 90)"
 never_says '| ...'
+
+# Binary data is shown in hex.
+printf 'row\n' > row
+run 5 -q 'cat; head -c 12 /dev/zero' 'cat >/dev/null; exit 5' < row
+prints ''
+says '00000000  72 6f 77 0a 00 00 00 00 00 00 00 00 00 00 00 00  row.............'

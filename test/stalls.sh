@@ -56,6 +56,11 @@ verdict 2 STALLED
 run 3 -q --stall 0.5 'sleep 5 & exit 3' cat
 says 'Stage 2 (cat) was waiting for input from stage 1.'
 
+# What a stage leaves behind can hold up the run, though that stage's reader left on purpose.
+run 124 -q --stall 0.5 yes 'exec 3<&0; (sleep 5 <&3 >/dev/null 2>&1 &); yes' 'head -n 1'
+prints y
+says 'Left something behind that held up the pipeline: stage 2'
+
 # A pipe that's just full isn't backed up.
 run 124 -q --stall 0.5 'head -c 65536 /dev/zero; sleep 20' 'sleep 20'
 verdict 2 'waiting for input'

@@ -65,6 +65,17 @@ run 124 "timeout -s INT 1 '$PROGRAM' -q $rows 'bash jobs.sh'" < /dev/null
 prints ''
 says 'interrupted by SIGINT'
 
+# So it is to one that ignores the signal, since it was started with `&`.
+run 124 "timeout -s INT 1 '$PROGRAM' -q $rows 'exec 3<&0; sh load.sh <&3 & wait'" < /dev/null
+prints ''
+says 'interrupted by SIGINT'
+
+# SIGINT to the runner alone reaches the stages as SIGTERM.
+printf '%s\n' "trap 'echo got INT; exit 0' INT" "trap 'echo got TERM; exit 0' TERM" 'sleep 20' > job.sh
+run 124 "timeout --foreground -s INT 1 '$PROGRAM' -q '. ./job.sh'" < /dev/null
+prints 'got TERM'
+says 'interrupted by SIGINT'
+
 # Bash can carry on after SIGINT, but not with `set -e`, or with `&&` between its commands.
 for script in 'set -e; timeout 9 sleep 5; echo published' 'timeout 9 sleep 5 && echo published'; do
   echo "$script" > publish.sh
@@ -112,3 +123,9 @@ printf '%s\n' "trap 'trap : TERM; setsid -f sh server.sh </dev/null >/dev/null 2
 run 124 "timeout 1 '$PROGRAM' -q '. ./backup.sh' cat"
 says 'interrupted by SIGTERM'
 comes_up
+
+# One that keeps the stage's standard error is stopped with the stage.
+run 124 -q --stall 0.5 "trap '(sleep 2; echo up > state) >/dev/null & exit 1' TERM; sleep 20"
+says 'the pipeline stalled at stage 1.'
+sleep 3
+[ ! -e state ] || fail "the command was left running"
