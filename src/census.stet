@@ -6,7 +6,7 @@ import exec { ChildId, Exec }
 import tasks
 import unix { Process, SignalKind }
 import ./journal { Journal }
-import ./processes { Entry }
+import ./processes { Snapshot }
 
 const shortest_pause = 50ms
 
@@ -14,9 +14,9 @@ const shortest_pause = 50ms
 const pause_per_thread = 1ms
 
 // Runs until it's canceled, and returns those that were under the stages shortly before.
-pub fn keep(stages: [ChildId]) -> List<Entry> {
+pub fn keep(stages: [ChildId]) -> List<Snapshot> {
   // The latest count may have come between a signal and the cancel.
-  var earlier = List<Entry>(), latest = List<Entry>(), pause = shortest_pause
+  var earlier = List<Snapshot>(), latest = List<Snapshot>(), pause = shortest_pause
   while tasks.sleep(pause) is :woke {
     earlier = replace(edit latest, count(stages))
     pause = max(shortest_pause, pause_per_thread * latest.sum(process => process.threads))
@@ -25,10 +25,10 @@ pub fn keep(stages: [ChildId]) -> List<Entry> {
   earlier
 }
 
-fn count(stages: [ChildId]) -> List<Entry> {
+fn count(stages: [ChildId]) -> List<Snapshot> {
   runner_group = Process.identity().process_group
   heeded = heeded_interrupts()
-  var found = List<Entry>()
+  var found = List<Snapshot>()
   for index, stage in stages {
     shell = processes.own_child(Exec.pid(stage)) else continue
     tree = processes.with_descendants(shell)

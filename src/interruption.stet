@@ -7,7 +7,7 @@ import unix { Process, SignalKind, Terminal }
 import ./census
 import ./journal { Journal }
 import ./orphans { Orphans }
-import ./processes { Entry, OpenFile }
+import ./processes { Snapshot, OpenFile }
 import ./sweep { Request }
 import ./timeline { signal_lag }
 import ./witness { Witness }
@@ -75,7 +75,7 @@ fn stop_stages(
   pipes: Set<OpenFile>,
   received: SignalKind,
   witness: Witness,
-  counted: [Entry],
+  counted: [Snapshot],
 ) {
   // A shell that gets SIGINT assumes that its command did too, and goes on waiting for it.
   signal: SignalKind = if received is :hup { :hup } else { :term }

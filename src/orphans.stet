@@ -4,7 +4,7 @@ import tasks
 import unix { Process }
 import ./journal { Journal }
 import ./processes { Id, OpenFile }
-import ./services { Services, Verdict }
+import ./services { Services, Fate }
 import ./sweep { Request }
 
 // Linux gives no notice of a new orphan, so they have to be looked for.
@@ -87,7 +87,7 @@ fn Orphans.judge(
   request: Request,
   signaled: Set<Id>,
   now: MonotonicTime,
-) -> Verdict {
+) -> Fate {
   if processes.own_child(pid) is some(orphan) {
     passed_for_cleanup = request.is_recent(orphan.id) and not signaled.has(orphan.id)
     return if passed_for_cleanup { @services.judge(orphan, now) } else { :left_running }

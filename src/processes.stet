@@ -9,9 +9,9 @@ pub data Id { pid: Pid, started: Int }
 
 pub type State = running | waiting | stopped | ended
 
-// `withstood` has a bit for each of the first 31 signals that it catches, ignores or blocks, and
-// `ignored` for just those that it ignores.
-pub data Entry {
+// A process, as it was when it was looked up. `withstood` has a bit for each of the first 31
+// signals that it catches, ignores or blocks, and `ignored` for just those that it ignores.
+pub data Snapshot {
   id: Id,
   parent: Int,
   group: Int,
@@ -28,7 +28,7 @@ const tick = 10ms
 
 pub port Processes {
   pids() within forever -> ok(List<Int>) | hidden
-  read(pid: Int) within forever -> ok(Entry) | gone_or_hidden
+  read(pid: Int) within forever -> ok(Snapshot) | gone_or_hidden
 
   // Returns false if the process is gone, or the system refuses.
   signal(id: Id, kind: SignalKind) -> Bool
@@ -55,13 +55,13 @@ pub Linux is Processes {
 default Processes = Linux {}
 
 // Leaves out any process that the system hides.
-pub fn list() -> List<Entry> {
+pub fn list() -> List<Snapshot> {
   :ok(pids) = Processes.pids() else return []
   pids.filter_map(look_up)
 }
 
-pub fn look_up(pid: Int) -> Entry? {
-  if Processes.read(pid) is :ok(entry) { entry } else { none }
+pub fn look_up(pid: Int) -> Snapshot? {
+  if Processes.read(pid) is :ok(process) { process } else { none }
 }
 
 // A process that the system hides counts as ended.
@@ -69,17 +69,17 @@ pub fn state_of(id: Id) -> State {
   if look_up(id.pid) is some(process) and process.id == id { process.state } else { :ended }
 }
 
-pub fn own_child(pid: Int) -> Entry? { child_of(Process.pid(), pid) }
+pub fn own_child(pid: Int) -> Snapshot? { child_of(Process.pid(), pid) }
 
 // The parent is checked, since the ID may have been reused, or /proc may be another namespace's.
-fn child_of(parent: Int, pid: Int) -> Entry? {
+fn child_of(parent: Int, pid: Int) -> Snapshot? {
   process = try look_up(pid)
   if process.parent == parent { process } else { none }
 }
 
 // This is much cheaper than `list`, but finds no children if Linux was built without their files.
-pub fn with_descendants(top: Entry) -> List<Entry> {
-  var found = List<Entry>(), pending: List<Entry> = [top]
+pub fn with_descendants(top: Snapshot) -> List<Snapshot> {
+  var found = List<Snapshot>(), pending: List<Snapshot> = [top]
   while pending.pop() is some(process) {
     pending.append(children(process.id.pid))
     found.push(process)
@@ -88,8 +88,8 @@ pub fn with_descendants(top: Entry) -> List<Entry> {
   found
 }
 
-fn children(parent: Int) -> List<Entry> {
-  var found = List<Entry>()
+fn children(parent: Int) -> List<Snapshot> {
+  var found = List<Snapshot>()
   for thread in io.list_names("/proc/{parent}/task") catch _ { return [] } {
     pids = io.read("/proc/{parent}/task/{thread}/children") catch _ { continue }
     found.append(pids.words().filter_map(word => child_of(parent, try word.to_int())))
@@ -126,14 +126,14 @@ pub fn ticks_ago(age: Duration) -> Int {
 }
 
 // Whether it could live on after that signal.
-pub fn Entry.withstands(self, kind: SignalKind) -> Bool { has_signal(@withstood, kind) }
+pub fn Snapshot.withstands(self, kind: SignalKind) -> Bool { has_signal(@withstood, kind) }
 
-pub fn Entry.ignores(self, kind: SignalKind) -> Bool { has_signal(@ignored, kind) }
+pub fn Snapshot.ignores(self, kind: SignalKind) -> Bool { has_signal(@ignored, kind) }
 
 fn has_signal(mask: u64, kind: SignalKind) -> Bool { ((mask >> (kind.number - 1)) & 1) == 1 }
 
 // proc_pid_stat(5) numbers the fields from 1. The second is a name, which may have any bytes.
-fn parse_stat(stat: [u8]) -> Entry? {
+fn parse_stat(stat: [u8]) -> Snapshot? {
   pid = try Pid.of(try stat.cut(' ').0.to_int())
   fields = (try stat.cut_last(')').1).words().list()
   state: State = match try (try fields.first()).first() {
@@ -144,7 +144,7 @@ fn parse_stat(stat: [u8]) -> Entry? {
   }
 
   (blocked, ignored, caught) = (try field(fields, 32), try field(fields, 33), try field(fields, 34))
-  Entry {
+  Snapshot {
     id: Id { pid, started: try field(fields, 22) },
     parent: try field(fields, 4),
     group: try field(fields, 5),
@@ -161,8 +161,8 @@ test "a process's name can't pass for its other fields" {
   name = each("sh", "", "a) R 1 (b", "two\nlines")
   stat = "70 ({name}) S 60 70 50 0 -1 4194304 91 0 0 0 0 0 0 0 20 0 1 0 12345 2654208 224"
     + " 18446744073709551615 1 1 1 0 0 0 2 1 16384 1 0 0 17 3 0 0 0 0 0 1 1 1 1 1 1 1 0\n"
-  entry = parse_stat(stat) else panic("it's whole")
-  expect entry == Entry {
+  process = parse_stat(stat) else panic("it's whole")
+  expect process == Snapshot {
     id: Id { pid: 70, started: 12345 },
     parent: 60,
     group: 70,
@@ -172,8 +172,8 @@ test "a process's name can't pass for its other fields" {
     ignored: 1,
   }
 
-  expect entry.withstands(each(:hup, :int, :term)) and not entry.withstands(:quit)
-  expect entry.ignores(:hup) and not entry.ignores(each(:int, :term, :quit))
+  expect process.withstands(each(:hup, :int, :term)) and not process.withstands(:quit)
+  expect process.ignores(:hup) and not process.ignores(each(:int, :term, :quit))
 }
 
 expect parse_stat("") is none

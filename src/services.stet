@@ -1,11 +1,11 @@
 // Tells a service that cleanup has started from a command that it has left running in the pipeline.
-import ./processes { Entry, OpenFile }
+import ./processes { Snapshot, OpenFile }
 
 // Many a service only closes its streams after it has left its parent. With the time that it takes
 // to notice an orphan and to look at it again, this has to be from 100 to 250 ms.
 const time_to_let_go = 150ms
 
-pub type Verdict = daemon | undecided | left_running
+pub type Fate = daemon | undecided | left_running
 
 // `pipes` are the run's links and its stages' standard errors. Orphans go by their process IDs,
 // which aren't reused, since the runner never reaps them.
@@ -16,7 +16,7 @@ pub fn Services.new(take pipes: Set<OpenFile>) -> Services { Services { pipes } 
 // Call this for a command that passed for cleanup and has lost its parent, until it's decided.
 // Those that are judged as of the same `now` run out of time together, as a writer and its reader
 // must.
-pub fn Services.judge(edit self, orphan: Entry, now: MonotonicTime) -> Verdict {
+pub fn Services.judge(edit self, orphan: Snapshot, now: MonotonicTime) -> Fate {
   // One look can miss a pipe that's being moved to another descriptor, or handed to a new child.
   if not @is_holding(orphan) and not @is_holding(orphan) { return :daemon }
 
@@ -24,7 +24,7 @@ pub fn Services.judge(edit self, orphan: Entry, now: MonotonicTime) -> Verdict {
   if now - since < time_to_let_go { :undecided } else { :left_running }
 }
 
-fn Services.is_holding(self, top: Entry) -> Bool {
+fn Services.is_holding(self, top: Snapshot) -> Bool {
   processes.with_descendants(top)
     .any(process => processes.open_files(process.id.pid).has_any(@pipes))
 }

@@ -4,7 +4,7 @@
 // a command that was missed. So they're all paused first, then signaled, and only then resumed.
 import tasks
 import unix { SignalKind }
-import ./processes { Entry, Id, Processes, State }
+import ./processes { Snapshot, Id, Processes, State }
 
 // A process that's stuck in the kernel, or always busy, mustn't keep the others paused. This can be
 // spent twice, and after 200 ms a second SIGINT could end the runner before it had resumed them.
@@ -25,7 +25,7 @@ pub data Request {
 } where signal is :term | :hup
 
 // `is_paused` is false if the system refused.
-data Target { process: Entry, is_paused: Bool }
+data Target { process: Snapshot, is_paused: Bool }
 
 spec fn step(kind: SignalKind) -> Int {
   match kind {
@@ -98,10 +98,10 @@ fn Request.pause(self, roots: Set<Id>) -> List<Target> {
 // Returns the processes that are to be signaled, but aren't yet among the `targets`.
 fn Request.next_generation(
   self,
-  listed: [Entry],
+  listed: [Snapshot],
   roots: Set<Id>,
   targets: [Target],
-) -> List<Entry> {
+) -> List<Snapshot> {
   // It never strays from the trees under the roots.
   claim every process in result {
     roots.has(process.id) or any target in targets { target.process.id.pid == process.parent }
@@ -127,7 +127,7 @@ fn Request.next_generation(
 }
 
 // A parent that's about to die of the signal has run no trap, and won't wait for its command.
-fn Request.may_be_cleanup(self, process: Entry, parent: Target) -> Bool {
+fn Request.may_be_cleanup(self, process: Snapshot, parent: Target) -> Bool {
   parent_lives =
     parent.process.withstands(@signal) or @has_reached(parent.process) or not parent.is_paused
   @is_recent(process.id) and parent_lives
@@ -135,14 +135,14 @@ fn Request.may_be_cleanup(self, process: Entry, parent: Target) -> Bool {
 
 // A recent process may have begun after its group was signaled. One that a shell starts with `&`
 // ignores SIGINT and SIGQUIT, and one in system() does until its command has died of them.
-fn Request.has_reached(self, process: Entry) -> Bool {
+fn Request.has_reached(self, process: Snapshot) -> Bool {
   if @leaves_to_terminal(process) { return true }
   if @other_signal is some(other) and process.ignores(other) { return false }
   if @were_ignoring.has(process.id) { return false }
   process.group == @told_group and not @is_recent(process.id)
 }
 
-pub fn Request.leaves_to_terminal(self, process: Entry) -> Bool {
+pub fn Request.leaves_to_terminal(self, process: Snapshot) -> Bool {
   @is_from_keyboard and process.group == @told_group
 }
 

@@ -2,7 +2,7 @@
 // system that refuses, and processes that start or get stuck at the worst moment.
 import sim
 import unix { SignalKind }
-import ./processes { Entry, Id, Processes }
+import ./processes { Snapshot, Id, Processes }
 
 // How the signal that's being passed on was sent. For the last two, the group had SIGINT.
 type Origin = runner_alone | whole_group | interrupted_group | keyboard
@@ -58,7 +58,7 @@ FakeProcesses is Processes {
     sketch = @sketches[index]
     is_paused = @sent.has((index, :stop)) and not @sent.has((index, :cont))
     ignored: u64 = if sketch.ignores_interrupt { 1 << 1 } else { 0 }
-    :ok(Entry {
+    :ok(Snapshot {
       id: id_of(@sketches, index),
       parent: (parent_of(@sketches, index) else -9) + 10,
       group: if sketch.leads_group { pid } else { 5 },
