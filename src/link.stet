@@ -5,7 +5,7 @@
 // however the kernel schedules the stages.
 import net { ConnId, Net }
 import tasks
-import ./daemons
+import ./abandonment
 import ./error_stream
 import ./journal { Journal, record }
 import ./tail { Tail }
@@ -72,7 +72,7 @@ pub fn Link.relay(self) -> Tail {
   // An idle writer has to lose its reader too, since one such as `tail -f` is watching for that.
   (ending, is_abandoned) = tasks.race(
     () => tasks.cancel_when(() => @pump(edit sent), () => @watch_ends()),
-    () => daemons.await_abandonment(@writer),
+    () => abandonment.await_abandonment(@writer),
   )
 
   Traffic.note_flow(@writer, :closing)

@@ -8,7 +8,7 @@ import ./link { largest_pipe_bytes, pipe_bytes }
 import ./traffic { Traffic }
 
 // A daemon that's still reading gets this long to make room for what a live stage writes.
-const patience = 250ms
+const time_to_make_room = 250ms
 
 // Returns true when the link after the stage `writer` should be closed, or false if it's canceled.
 pub fn await_abandonment(writer: Int) -> Bool {
@@ -23,7 +23,7 @@ pub fn await_abandonment(writer: Int) -> Bool {
   loop {
     (writer_left, reader_left) = (Journal.has_left(writer), Journal.has_left(reader))
     passed_before = Traffic.gauge(writer).passed
-    if tasks.sleep(patience) is not :woke { return false }
+    if tasks.sleep(time_to_make_room) is not :woke { return false }
 
     now = Traffic.gauge(writer)
     is_stuck = now.flow is :backed_up and now.passed == passed_before
