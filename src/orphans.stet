@@ -4,7 +4,7 @@ import tasks
 import unix { Process }
 import ./journal { Journal }
 import ./processes { Id, OpenFile }
-import ./services { Services, Fate }
+import ./daemons { Fate }
 import ./sweep { Request }
 
 // Linux gives no notice of a new orphan, so they have to be looked for.
@@ -20,7 +20,7 @@ const settling_time = 250ms
 pub type Orphans {
   stages: List<ChildId>,
   may_be_strangers: Bool,
-  services: Services,
+  daemon_judge: daemons.Judge,
   daemons: Set<Int> = Set(),
   seen: Set<Id> = Set(),
   origins: Map<Id, Int> = Map(),
@@ -34,7 +34,7 @@ pub fn Orphans.adopt(stages: [ChildId], pipes: Set<OpenFile>) -> Orphans {
   // orphans come to it too, and so do a whole container's if it's process 1.
   is_childless = Exec.adopted() is :ok(pids) and pids.is_empty()
   may_be_strangers = not is_childless or Process.pid() == 1
-  var orphans = Orphans { stages, may_be_strangers, services: Services.new(pipes) }
+  var orphans = Orphans { stages, may_be_strangers, daemon_judge: daemons.Judge.new(pipes) }
   _ = orphans.survey()
   if Journal.has_stalled() { orphans.note_departures() }
   orphans
@@ -90,7 +90,7 @@ fn Orphans.judge(
 ) -> Fate {
   if processes.own_child(pid) is some(orphan) {
     passed_for_cleanup = request.is_recent(orphan.id) and not signaled.has(orphan.id)
-    return if passed_for_cleanup { @services.judge(orphan, now) } else { :left_running }
+    return if passed_for_cleanup { @daemon_judge.decide(orphan, now) } else { :left_running }
   }
 
   // If even the stages can't be looked up, this is just a command that the sweep couldn't find.

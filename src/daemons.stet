@@ -1,4 +1,5 @@
-// Tells a service that cleanup has started from a command that it has left running in the pipeline.
+// Decides whether a command that cleanup left behind is a daemon, such as a service that it has
+// restarted, or is still running in the pipeline.
 import ./processes { Snapshot, OpenFile }
 
 // Many a service only closes its streams after it has left its parent. With the time that it takes
@@ -9,14 +10,14 @@ pub type Fate = daemon | undecided | left_running
 
 // `pipes` are the run's links and its stages' standard errors. Orphans go by their process IDs,
 // which aren't reused, since the runner never reaps them.
-pub type Services { pipes: Set<OpenFile>, holding_since: Map<Int, MonotonicTime> = Map() }
+pub type Judge { pipes: Set<OpenFile>, holding_since: Map<Int, MonotonicTime> = Map() }
 
-pub fn Services.new(take pipes: Set<OpenFile>) -> Services { Services { pipes } }
+pub fn Judge.new(take pipes: Set<OpenFile>) -> Judge { Judge { pipes } }
 
 // Call this for a command that passed for cleanup and has lost its parent, until it's decided.
 // Those that are judged as of the same `now` run out of time together, as a writer and its reader
 // must.
-pub fn Services.judge(edit self, orphan: Snapshot, now: MonotonicTime) -> Fate {
+pub fn Judge.decide(edit self, orphan: Snapshot, now: MonotonicTime) -> Fate {
   // One look can miss a pipe that's being moved to another descriptor, or handed to a new child.
   if not @is_holding(orphan) and not @is_holding(orphan) { return :daemon }
 
@@ -24,7 +25,7 @@ pub fn Services.judge(edit self, orphan: Snapshot, now: MonotonicTime) -> Fate {
   if now - since < time_to_let_go { :undecided } else { :left_running }
 }
 
-fn Services.is_holding(self, top: Snapshot) -> Bool {
+fn Judge.is_holding(self, top: Snapshot) -> Bool {
   processes.with_descendants(top)
     .any(process => processes.open_files(process.id.pid).has_any(@pipes))
 }
