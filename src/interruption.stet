@@ -4,10 +4,11 @@ import exec { ChildId, Exec }
 import sockets
 import tasks
 import unix { Process, SignalKind, Terminal }
+import ./arrival { Arrival }
 import ./census
 import ./journal { Journal }
 import ./orphans { Orphans }
-import ./processes { Snapshot, OpenFile }
+import ./processes { Id, Snapshot, OpenFile }
 import ./sweep { Request }
 import ./timeline { signal_lag }
 import ./witness { Witness }
@@ -77,50 +78,61 @@ fn stop_stages(
   witness: Witness,
   counted: [Snapshot],
 ) {
-  // A shell that gets SIGINT assumes that its command did too, and goes on waiting for it.
-  signal: SignalKind = if received is :hup { :hup } else { :term }
-  is_from_keyboard = came_from_keyboard(received)
-  var recent_since = processes.ticks_ago(signal_lag)
+  recent_since = processes.ticks_ago(signal_lag)
   var orphans = Orphans.adopt(stages, pipes)
-  _ = tasks.sleep(group_lag)
-  witnessed = witness.dismiss()
-  other_signal = if witnessed is some(:int | :quit) { witnessed } else { none }
-  is_group_told = witnessed == signal or other_signal is not none or is_from_keyboard
-  told_group = if is_group_told { Process.identity().process_group } else { none }
-
-  // After a stall with no signal, no trap has run, so nothing is cleanup yet.
-  if Journal.interruption() is none and not is_group_told { recent_since = processes.ticks_ago(0s) }
-
-  ignoring = counted.filter(process => other_signal is some(other) and process.ignores(other))
-  were_ignoring = Set.of(ignoring.map(process => process.id))
-  request = Request {
-    signal,
-    recent_since,
-    told_group,
-    other_signal,
-    were_ignoring,
-    is_from_keyboard,
-  }
-
-  shells = stages.filter_map(stage => processes.own_child(Exec.pid(stage))?.id)
-  var parentless = orphans.survey().filter_map(pid => processes.own_child(pid)?.id)
-
-  // These may have lost their parents to the signal itself, which doesn't make them daemons.
-  if told_group is not none { parentless.append(counted.map(process => process.id)) }
-
-  // A recent one may be a service that a trap has already started.
-  told = request.send(Set.of(shells + parentless.filter(id => not request.is_recent(id))))
+  request = make_request(received, witness, counted, recent_since)
+  told = request.send(find_roots(request, stages, orphans.survey(), counted))
   Journal.note_told(told)
 
   // If the system won't let processes be looked up, the stages themselves are still stopped.
   for stage in reverse stages {
-    if is_from_keyboard or told.any(id => id.pid == Exec.pid(stage)) { continue }
-    _ = Exec.signal(stage, signal, false)
+    if request.arrival is :keyboard or told.any(id => id.pid == Exec.pid(stage)) { continue }
+    _ = Exec.signal(stage, request.signal, false)
     _ = Exec.signal(stage, :cont, false)  // A stopped stage can't act on the signal.
   }
 
   Journal.enter(:stopping)
   orphans.see_out(request, told)
+}
+
+// Finds out how the signal that was `received` arrived, which takes `group_lag`.
+fn make_request(
+  received: SignalKind,
+  witness: Witness,
+  counted: [Snapshot],
+  recent_since: Int,
+) -> Request {
+  // A shell that gets SIGINT assumes that its command did too, and goes on waiting for it.
+  signal: SignalKind = if received is :hup { :hup } else { :term }
+  is_from_keyboard = came_from_keyboard(received)
+  _ = tasks.sleep(group_lag)
+  witnessed = witness.dismiss()
+  how: Arrival = if is_from_keyboard {
+    :keyboard
+  } else {
+    arrival.from_witness(witnessed, signal, counted)
+  }
+
+  // After a stall with no signal, no trap has run, so nothing is cleanup yet.
+  may_have_trapped = Journal.interruption() is not none or how is not :runner_alone
+  Request {
+    signal,
+    arrival: how,
+    runner_group: Process.identity().process_group,
+    recent_since: if may_have_trapped { recent_since } else { processes.ticks_ago(0s) },
+  }
+}
+
+// Returns the processes that the first sweep starts from.
+fn find_roots(request: Request, stages: [ChildId], orphans: [Int], counted: [Snapshot]) -> Set<Id> {
+  shells = stages.filter_map(stage => processes.own_child(Exec.pid(stage))?.id)
+  var parentless = orphans.filter_map(pid => processes.own_child(pid)?.id)
+
+  // These may have lost their parents to the signal itself, which doesn't make them daemons.
+  if request.arrival is not :runner_alone { parentless.append(counted.map(process => process.id)) }
+
+  // A recent one may be a service that a trap has already started.
+  Set.of(shells + parentless.filter(id => not request.is_recent(id)))
 }
 
 // A terminal has sent these to the whole group, and many programs take a second as "skip cleanup".

@@ -131,7 +131,7 @@ pub fn Orphans.see_out(edit self, request: Request, told: [Id]) {
     Journal.note_undecided(undecided)
 
     // A background command ignores the keyboard's signals, so one in the group may never end.
-    are_any_left = if request.is_from_keyboard {
+    are_any_left = if request.arrival is :keyboard {
       not undecided.is_empty() or signaled.keys().any(id => is_running_outside_group(id, request))
     } else {
       pids.any(pid => not @daemons.has(pid))
@@ -146,7 +146,7 @@ pub fn Orphans.see_out(edit self, request: Request, told: [Id]) {
 
     // If the system won't let processes be looked up, the orphans themselves are still stopped.
     for pid in new {
-      if request.is_from_keyboard or signaled.any(id => id.pid == pid) { continue }
+      if request.arrival is :keyboard or signaled.any(id => id.pid == pid) { continue }
       _ = Exec.signal_adopted(pid, request.signal)
       _ = Exec.signal_adopted(pid, :cont)
     }
@@ -161,5 +161,5 @@ pub fn Orphans.see_out(edit self, request: Request, told: [Id]) {
 
 fn is_running_outside_group(id: Id, request: Request) -> Bool {
   process = processes.look_up(id.pid) else return false
-  process.id == id and process.state is not :ended and not request.leaves_to_terminal(process)
+  process.id == id and process.state is not :ended and process.group != request.runner_group
 }

@@ -4,6 +4,7 @@
 // a command that was missed. So they're all paused first, then signaled, and only then resumed.
 import tasks
 import unix { SignalKind }
+import ./arrival { Arrival }
 import ./processes { Snapshot, Id, Processes, State }
 
 // A process that's stuck in the kernel, or always busy, mustn't keep the others paused. This can be
@@ -11,18 +12,9 @@ import ./processes { Snapshot, Id, Processes, State }
 const patience = 80ms
 
 // A command that began at `recent_since` or later may be a trap's cleanup, since a signal to the
-// whole group can reach a shell before the runner has noticed its own copy. If the signal is known
-// to have gone to a process group, that's the `told_group`. If that group had SIGINT or SIGQUIT
-// instead, that's its `other_signal`, which some processes `were_ignoring` shortly before. If the
-// request `is_from_keyboard`, none of that group is sent this one.
-pub data Request {
-  signal: SignalKind,
-  recent_since: Int,
-  told_group: Int?,
-  other_signal: SignalKind? = none,
-  were_ignoring: Set<Id> = Set(),
-  is_from_keyboard: Bool = false,
-} where signal is :term | :hup
+// whole group can reach a shell before the runner has noticed its own copy.
+pub data Request { signal: SignalKind, arrival: Arrival, runner_group: Int, recent_since: Int }
+  where signal is :term | :hup
 
 // `is_paused` is false if the system refused.
 data Target { process: Snapshot, is_paused: Bool }
@@ -133,17 +125,18 @@ fn Request.may_be_cleanup(self, process: Snapshot, parent: Target) -> Bool {
   @is_recent(process.id) and parent_lives
 }
 
-// A recent process may have begun after its group was signaled. One that a shell starts with `&`
-// ignores SIGINT and SIGQUIT, and one in system() does until its command has died of them.
+// Whether the process had the signal along with the runner.
 fn Request.has_reached(self, process: Snapshot) -> Bool {
-  if @leaves_to_terminal(process) { return true }
-  if @other_signal is some(other) and process.ignores(other) { return false }
-  if @were_ignoring.has(process.id) { return false }
-  process.group == @told_group and not @is_recent(process.id)
-}
+  if process.group != @runner_group { return false }
 
-pub fn Request.leaves_to_terminal(self, process: Snapshot) -> Bool {
-  @is_from_keyboard and process.group == @told_group
+  // A recent process may have begun after its group was signaled.
+  match @arrival {
+    :runner_alone => false
+    :whole_group => not @is_recent(process.id)
+    :interrupted_group(interrupt) =>
+      not @is_recent(process.id) and not interrupt.was_ignored_by(process)
+    :keyboard => true  // The group is left to the terminal, and none of it is sent this signal.
+  }
 }
 
 pub fn Request.is_recent(self, id: Id) -> Bool { id.started >= @recent_since }

@@ -2,17 +2,22 @@
 // system that refuses, and processes that start or get stuck at the worst moment.
 import sim
 import unix { SignalKind }
+import ./arrival { Arrival, Interrupt }
 import ./processes { Snapshot, Id, Processes }
 
-// How the signal that's being passed on was sent. For the last two, the group had SIGINT.
+// The model's own account of each `Arrival`. For the last two, the group had SIGINT.
 type Origin = runner_alone | whole_group | interrupted_group | keyboard
 
 // Every process is in group 5, unless it leads its own.
 fn request(origin: Origin) -> Request {
-  told_group = if origin is :runner_alone { none } else { 5 }
-  other_signal: SignalKind? = if origin is :interrupted_group | :keyboard { :int } else { none }
-  is_from_keyboard = origin is :keyboard
-  Request { signal: :term, recent_since: 100, told_group, other_signal, is_from_keyboard }
+  arrival: Arrival = match origin {
+    :runner_alone => :runner_alone
+    :whole_group => :whole_group
+    :interrupted_group => :interrupted_group(Interrupt { signal: :int })
+    :keyboard => :keyboard
+  }
+
+  Request { signal: :term, arrival, runner_group: 5, recent_since: 100 }
 }
 
 // `parent` picks an earlier process. One that `starts_late` appears just as its parent is paused.
