@@ -11,6 +11,7 @@ import ./orphans { Orphans }
 import ./processes { Id, Snapshot, OpenFile }
 import ./sweep { Request }
 import ./timeline { signal_lag }
+import ./told { OwnChild }
 import ./witness { Witness }
 
 // `timeout` signals the runner first and then the group, which would hit any cleanup begun between.
@@ -81,18 +82,10 @@ fn stop_stages(
   recent_since = processes.ticks_ago(signal_lag)
   var orphans = Orphans.adopt(stages, pipes)
   request = make_request(received, witness, counted, recent_since)
-  told = request.send(find_roots(request, stages, orphans.survey(), counted))
-  Journal.note_told(told)
-
-  // If the system won't let processes be looked up, the stages themselves are still stopped.
-  for stage in reverse stages {
-    if request.arrival is :keyboard or told.any(id => id.pid == Exec.pid(stage)) { continue }
-    _ = Exec.signal(stage, request.signal, false)
-    _ = Exec.signal(stage, :cont, false)  // A stopped stage can't act on the signal.
-  }
-
+  roots = find_roots(request, stages, orphans.survey(), counted)
+  told.tell(request, roots, stages.reversed().map(stage => OwnChild.stage(stage)))
   Journal.enter(:stopping)
-  orphans.see_out(request, told)
+  orphans.see_out(request)
 }
 
 // Finds out how the signal that was `received` arrived, which takes `group_lag`.

@@ -1,7 +1,6 @@
 // The timeline of a run in progress, which all the tasks that watch it add to.
 import tasks
 import unix { SignalKind }
-import ./processes { Id }
 import ./timeline { Entry, Event, StageEvent }
 
 pub shared port Journal = Recorder {
@@ -20,9 +19,6 @@ pub shared port Journal = Recorder {
   interruption,
   has_stalled,
   must_stop,
-  note_told,
-  forget_told,
-  told,
   note_undecided,
   undecided,
   note_left,
@@ -43,7 +39,6 @@ pub type Recorder {
   early_messages: Map<Int, List<u8>> = Map(),  // by stage
   unheard_at_stall: Map<Int, List<u8>> = Map(),
   stages_that_may_miss_signal: Set<Int> = Set(),
-  told_to_stop: Set<Id> = Set(),
   undecided_orphans: Set<Int> = Set(),
   stages_that_left: Set<Int> = Set(),
   has_cleanup_ended: Bool = false,
@@ -121,13 +116,6 @@ pub fn Recorder.interruption(self) -> SignalKind? { timeline.interruption(@recor
 pub fn Recorder.has_stalled(self) -> Bool { timeline.find_stall(@recorded) is not none }
 
 pub fn Recorder.must_stop(self) -> Bool { @interruption() is not none or @has_stalled() }
-
-// Notes the processes that have been told to stop. Each is forgotten once it's known to have ended.
-pub fn Recorder.note_told(edit self, ids: [Id]) { @told_to_stop.extend(ids) }
-
-pub fn Recorder.forget_told(edit self, id: Id) { _ = @told_to_stop.swap_remove(id) }
-
-pub fn Recorder.told(self) -> List<Id> { @told_to_stop.keys() }
 
 // Notes which orphans are now being given time to let go of the run's pipes, by their process IDs.
 pub fn Recorder.note_undecided(edit self, take pids: Set<Int>) {

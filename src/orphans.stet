@@ -6,6 +6,7 @@ import ./journal { Journal }
 import ./processes { Id, OpenFile }
 import ./daemons { Fate }
 import ./sweep { Request }
+import ./told { OwnChild, Told }
 
 // Linux gives no notice of a new orphan, so they have to be looked for.
 const orphan_poll = 20ms
@@ -80,29 +81,23 @@ fn Orphans.note_origin(edit self, child: Int, stage: Int) {
 }
 
 // Only an orphan that passed for cleanup can be a daemon. That's one that's recent, and hasn't been
-// `signaled`.
-fn Orphans.judge(
-  edit self,
-  pid: Int,
-  request: Request,
-  signaled: Set<Id>,
-  now: MonotonicTime,
-) -> Fate {
+// told to stop.
+fn Orphans.judge(edit self, pid: Int, request: Request, now: MonotonicTime) -> Fate {
   if processes.own_child(pid) is some(orphan) {
-    passed_for_cleanup = request.is_recent(orphan.id) and not signaled.has(orphan.id)
+    passed_for_cleanup = request.is_recent(orphan.id) and not Told.has(orphan.id)
     return if passed_for_cleanup { @daemon_judge.decide(orphan, now) } else { :left_running }
   }
 
   // If even the stages can't be looked up, this is just a command that the sweep couldn't find.
   is_blind = @stages.all(stage => processes.own_child(Exec.pid(stage)) is none)
-  if is_blind or signaled.any(id => id.pid == pid) { :left_running } else { :daemon }
+  if is_blind or Told.has_pid(pid) { :left_running } else { :daemon }
 }
 
-// Waits for the stages and their orphans, and signals each orphan that hasn't been `told`. It does
+// Waits for the stages and their orphans, and signals each orphan that hasn't been told. It does
 // neither for a daemon.
-pub fn Orphans.see_out(edit self, request: Request, told: [Id]) {
-  @seen.extend(told)
-  var signaled = Set.of(told), handled = Set<Int>(), was_done = false
+pub fn Orphans.see_out(edit self, request: Request) {
+  @seen.extend(Told.all())
+  var handled = Set<Int>(), was_done = false
   settled_at = Clock.monotonic() + settling_time
   while tasks.sleep(orphan_poll) is :woke {
     if Journal.has_stalled() { @note_departures() }
@@ -113,7 +108,7 @@ pub fn Orphans.see_out(edit self, request: Request, told: [Id]) {
     now = Clock.monotonic()
     var new = List<Int>(), undecided = Set<Int>()
     for pid in pids.filter(pid => not handled.has(pid)) {
-      match @judge(pid, request, signaled, now) {
+      match @judge(pid, request, now) {
         :daemon => @daemons.add(pid)
         :undecided => undecided.add(pid)
         :left_running => new.push(pid)
@@ -121,35 +116,23 @@ pub fn Orphans.see_out(edit self, request: Request, told: [Id]) {
     }
 
     handled.extend(new)
-    untold = new.filter_map(pid => processes.own_child(pid)?.id).filter(id => not signaled.has(id))
-    if not untold.is_empty() {
-      newly_told = request.send(Set.of(untold))
-      Journal.note_told(newly_told)
-      signaled.extend(newly_told)
-    }
-
+    untold = new.filter_map(pid => processes.own_child(pid)?.id).filter(id => not Told.has(id))
+    told.tell(request, Set.of(untold), new.map(pid => OwnChild.orphan(pid)))
     Journal.note_undecided(undecided)
 
     // A background command ignores the keyboard's signals, so one in the group may never end.
     are_any_left = if request.arrival is :keyboard {
-      not undecided.is_empty() or signaled.keys().any(id => is_running_outside_group(id, request))
+      not undecided.is_empty() or Told.all().any(id => is_running_outside_group(id, request))
     } else {
       pids.any(pid => not @daemons.has(pid))
     }
 
-    has_settled = Journal.told().is_empty() or now >= settled_at
+    has_settled = Told.still_running().is_empty() or now >= settled_at
     is_done = have_ended and not are_any_left and has_settled
 
     // What looked like a daemon may only have been ending, and have left orphans since the survey.
     if is_done and (was_done or @daemons.is_empty()) { break }
     was_done = is_done
-
-    // If the system won't let processes be looked up, the orphans themselves are still stopped.
-    for pid in new {
-      if request.arrival is :keyboard or signaled.any(id => id.pid == pid) { continue }
-      _ = Exec.signal_adopted(pid, request.signal)
-      _ = Exec.signal_adopted(pid, :cont)
-    }
   }
 
   if not Journal.has_stalled() { return }

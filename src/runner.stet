@@ -16,6 +16,7 @@ import ./run { Run }
 import ./stall { Stall }
 import ./status { Status }
 import ./tail { Tail }
+import ./told { Told }
 import ./traffic { Meter, Traffic }
 import ./watchdog { Limit }
 
@@ -42,7 +43,9 @@ pub fn run_pipeline(
     }
   }
 
-  with Journal = Recorder.new(), Traffic = Meter.new(commands.size - 1) {
+  with Journal = Recorder.new(),
+      Traffic = Meter.new(commands.size - 1),
+      Told = told.Register.new() {
     // `listen` comes first, so that it runs in main's task.
     (_, (links, errors)) =
       tasks.all(interruption.listen, () => run_stages(commands, is_quiet, stall_limit, allowances))
