@@ -5,13 +5,23 @@
 import exec { ChildId, Exec }
 import tasks
 import unix { Process, SignalKind }
-import ./journal { Journal }
 import ./processes { Snapshot }
 
 const shortest_pause = 50ms
 
 // This keeps the cost to a few percent of a core, however large the stages are.
 const pause_per_thread = 1ms
+
+pub shared port Census = Findings { note_may_miss_signal, may_miss_signal }
+
+// These stages have been seen with a process that a signal to the runner's group could miss.
+pub type Findings { stages: Set<Int> = Set() }
+
+pub fn Findings.new() -> Findings { Findings {} }
+
+pub fn Findings.note_may_miss_signal(edit self, stage: Int) { @stages.add(stage) }
+
+pub fn Findings.may_miss_signal(self, stage: Int) -> Bool { @stages.has(stage) }
 
 // Runs until it's canceled, and returns those that were under the stages shortly before.
 pub fn keep(stages: [ChildId]) -> List<Snapshot> {
@@ -34,7 +44,7 @@ fn count(stages: [ChildId]) -> List<Snapshot> {
     tree = processes.with_descendants(shell)
     has_left_group = tree.any(process => process.group != runner_group)
     is_ignoring = tree.any(process => heeded.any(kind => process.ignores(kind)))
-    if has_left_group or is_ignoring { Journal.note_may_miss_signal(index) }
+    if has_left_group or is_ignoring { Census.note_may_miss_signal(index) }
     found.append(tree)
   }
 

@@ -1,6 +1,7 @@
 // Watches what a stage writes to its standard error.
 import net { ConnId, Net }
 import tasks
+import ./backlog { Backlog }
 import ./journal { Journal, record }
 import ./link { largest_pipe_bytes, pipe_bytes }
 import ./tail { Tail }
@@ -63,18 +64,18 @@ pub fn ErrorStream.watch(self) -> Messages {
 // Passes on the oldest messages that were taken from the pipe for it. Returns false if there are
 // none.
 fn ErrorStream.catch_up(self, edit heard: Tail, edit at_stall: Tail?) -> Bool {
-  if Journal.take_before_stall(@stage) is some(unheard) {
+  if Backlog.take_before_stall(@stage) is some(unheard) {
     @pass_on(edit heard, unheard)
     at_stall = copy heard
   } else {
-    @pass_on(edit heard, Journal.take_set_aside(@stage) else return false)
+    @pass_on(edit heard, Backlog.take_set_aside(@stage) else return false)
   }
 
   true
 }
 
 // Call this at a stall, since the watcher may be held up by the runner's own standard error.
-pub fn mark_stall(stage: Int, source: ConnId) { Journal.mark_stall(stage, read_waiting(source)) }
+pub fn mark_stall(stage: Int, source: ConnId) { Backlog.mark_stall(stage, read_waiting(source)) }
 
 // A signal to the whole group kills a stage's shell at once, while its command may be cleaning up.
 // Closing the stream would kill that command at its next message.
@@ -99,7 +100,7 @@ pub fn set_aside_unread(stage: Int, source: ConnId) {
   // held up by the runner's own standard error can't be waited for.
   _ = tasks.sleep(1ms)
   unread = read_waiting(source)
-  if not unread.is_empty() { Journal.set_aside(stage, unread) }
+  if not unread.is_empty() { Backlog.set_aside(stage, unread) }
 }
 
 // Returns what's in the pipe now, without waiting for more.
@@ -147,7 +148,7 @@ fn ErrorStream.read_ahead(self) {
     if Net.peek(output) is :broken or Journal.phase() is :over { break }
     early = read_waiting(@source)
     total += early.size
-    if not early.is_empty() { Journal.set_aside(@stage, early) }
+    if not early.is_empty() { Backlog.set_aside(@stage, early) }
   }
 }
 

@@ -10,12 +10,6 @@ pub shared port Journal = Recorder {
   has_complained,
   has_failed,
   was_terminated,
-  set_aside,
-  take_set_aside,
-  mark_stall,
-  take_before_stall,
-  note_may_miss_signal,
-  may_miss_signal,
   interruption,
   has_stalled,
   must_stop,
@@ -36,9 +30,6 @@ pub type Recorder {
   began: MonotonicTime,
   recorded: List<Entry> = [],
   current_phase: Phase = :preparing,
-  early_messages: Map<Int, List<u8>> = Map(),  // by stage
-  unheard_at_stall: Map<Int, List<u8>> = Map(),
-  stages_that_may_miss_signal: Set<Int> = Set(),
   undecided_orphans: Set<Int> = Set(),
   stages_that_left: Set<Int> = Set(),
   has_cleanup_ended: Bool = false,
@@ -79,36 +70,6 @@ fn Recorder.has(self, stage: Int, is_wanted: fn(StageEvent) -> Bool) -> Bool {
   @recorded.any(
     entry => entry.event is :stage(subject, event) and subject == stage and is_wanted(event)
   )
-}
-
-// Keeps messages from before the stage's cut, until its watcher takes them.
-pub fn Recorder.set_aside(edit self, stage: Int, take messages: List<u8>) {
-  @early_messages.get_or_insert(stage, []).append(messages)
-  changed.wake_all()
-}
-
-pub fn Recorder.take_set_aside(edit self, stage: Int) -> List<u8>? {
-  @early_messages.swap_remove(stage)
-}
-
-// Ends the stage's messages from before the stall with those that are set aside, and then `unread`.
-pub fn Recorder.mark_stall(edit self, stage: Int, unread: [u8]) {
-  @unheard_at_stall[stage] = concat([@take_set_aside(stage) else [], unread])
-  changed.wake_all()
-}
-
-// Returns none unless the stage has been marked since the last call.
-pub fn Recorder.take_before_stall(edit self, stage: Int) -> List<u8>? {
-  @unheard_at_stall.swap_remove(stage)
-}
-
-// Notes that the stage has been seen with a process that a signal to the runner's group could miss.
-pub fn Recorder.note_may_miss_signal(edit self, stage: Int) {
-  @stages_that_may_miss_signal.add(stage)
-}
-
-pub fn Recorder.may_miss_signal(self, stage: Int) -> Bool {
-  @stages_that_may_miss_signal.has(stage)
 }
 
 pub fn Recorder.interruption(self) -> SignalKind? { timeline.interruption(@recorded) }

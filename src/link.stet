@@ -6,6 +6,7 @@
 import net { ConnId, Net }
 import tasks
 import ./abandonment
+import ./census { Census }
 import ./error_stream
 import ./journal { Journal, record }
 import ./tail { Tail }
@@ -177,7 +178,7 @@ fn Link.pass_on_end(self) {
 
   // A signal to the runner's group may have killed the writer and missed the reader, and the
   // runner may not have noticed it yet.
-  if Journal.may_miss_signal(@writer + 1) { journal.await_interruption(signal_lag) }
+  if Census.may_miss_signal(@writer + 1) { journal.await_interruption(signal_lag) }
 
   // Let a forwarded signal reach the reader first, or it could commit half of its input.
   if Journal.must_stop() {

@@ -6,6 +6,8 @@ import system
 import tasks
 import unix { Process }
 import ./allowance { Allowance }
+import ./backlog { Backlog }
+import ./census { Census }
 import ./error_stream { ErrorStream, Messages }
 import ./interruption
 import ./journal { Journal, Recorder, record }
@@ -45,6 +47,8 @@ pub fn run_pipeline(
 
   with Journal = Recorder.new(),
       Traffic = Meter.new(commands.size - 1),
+      Backlog = backlog.Unheard.new(),
+      Census = census.Findings.new(),
       Told = told.Register.new() {
     // `listen` comes first, so that it runs in main's task.
     (_, (links, errors)) =
