@@ -3,7 +3,8 @@
 // This can't be left until every stage has ended, since a stage that outlives the signal may itself
 // be waiting on that link.
 import tasks
-import ./journal { Journal }
+import ./departures { Departures }
+import ./journal
 import ./link { largest_pipe_bytes, pipe_bytes }
 import ./traffic { Traffic }
 
@@ -13,15 +14,12 @@ const time_to_make_room = 250ms
 // Returns true when the link after the stage `writer` should be closed, or false if it's canceled.
 pub fn await_abandonment(writer: Int) -> Bool {
   reader = writer + 1
-  if not journal.changed.wait_until(forever, () => {
-    Journal.phase() is :stopping and (Journal.has_left(writer) or Journal.has_left(reader))
-  }) {
-    return false
-  }
+  journal.await_phase(:stopping)
+  if not departures.await_any([writer, reader]) { return false }
 
   var passed_since_writer_left = 0
   loop {
-    (writer_left, reader_left) = (Journal.has_left(writer), Journal.has_left(reader))
+    (writer_left, reader_left) = (Departures.has_left(writer), Departures.has_left(reader))
     passed_before = Traffic.gauge(writer).passed
     if tasks.sleep(time_to_make_room) is not :woke { return false }
 

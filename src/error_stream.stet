@@ -2,6 +2,7 @@
 import net { ConnId, Net }
 import tasks
 import ./backlog { Backlog }
+import ./departures { Departures }
 import ./journal { Journal, record }
 import ./link { largest_pipe_bytes, pipe_bytes }
 import ./tail { Tail }
@@ -50,7 +51,7 @@ pub fn ErrorStream.watch(self) -> Messages {
 
   while @catch_up(edit heard, edit at_stall) {}
 
-  if Journal.was_terminated(@stage) and not Journal.is_cleanup_over() {
+  if Journal.was_terminated(@stage) and not Departures.is_cleanup_over() {
     @hear_cleanup(edit heard, edit since_cut)
   }
 

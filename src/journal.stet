@@ -15,10 +15,6 @@ pub shared port Journal = Recorder {
   must_stop,
   note_undecided,
   undecided,
-  note_left,
-  has_left,
-  note_cleanup_over,
-  is_cleanup_over,
   enter,
   phase,
 }
@@ -31,8 +27,6 @@ pub type Recorder {
   recorded: List<Entry> = [],
   current_phase: Phase = :preparing,
   undecided_orphans: Set<Int> = Set(),
-  stages_that_left: Set<Int> = Set(),
-  has_cleanup_ended: Bool = false,
 }
 
 // A run is `stopping` once its stages have been told to stop, after an interruption or a stall.
@@ -85,18 +79,6 @@ pub fn Recorder.note_undecided(edit self, take pids: Set<Int>) {
 }
 
 pub fn Recorder.undecided(self) -> Set<Int> { @undecided_orphans }
-
-// Notes that a stalled run's stage has ended, with all that it ran apart from daemons.
-pub fn Recorder.note_left(edit self, stage: Int) {
-  if @stages_that_left.add(stage) { changed.wake_all() }
-}
-
-pub fn Recorder.has_left(self, stage: Int) -> Bool { @stages_that_left.has(stage) }
-
-// Notes that nothing can still be cleaning up, even where the runner hasn't looked.
-pub fn Recorder.note_cleanup_over(edit self) { @has_cleanup_ended = true }
-
-pub fn Recorder.is_cleanup_over(self) -> Bool { @has_cleanup_ended }
 
 pub fn Recorder.enter(edit self, phase: Phase) {
   @current_phase = phase

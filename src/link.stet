@@ -7,6 +7,7 @@ import net { ConnId, Net }
 import tasks
 import ./abandonment
 import ./census { Census }
+import ./departures
 import ./error_stream
 import ./journal { Journal, record }
 import ./tail { Tail }
@@ -200,9 +201,7 @@ fn Link.abandon(self) {
       while discarded.size <= 2 * largest_pipe_bytes
         and Net.read(@source, edit discarded, pipe_bytes) is :ok(_) {}
     },
-    () => {
-      _ = journal.changed.wait_until(forever, () => Journal.has_left(@writer))
-    },
+    () => { _ = departures.await_any([@writer]) },
   )
 
   journal.await_undecided_orphans()

@@ -2,9 +2,10 @@
 import exec { ChildId, Exec }
 import tasks
 import unix { Process }
+import ./daemons { Fate }
+import ./departures { Departures, Origins }
 import ./journal { Journal }
 import ./processes { Id, OpenFile }
-import ./daemons { Fate }
 import ./sweep { Request }
 import ./told { OwnChild, Told }
 
@@ -16,15 +17,14 @@ const orphan_poll = 20ms
 const settling_time = 250ms
 
 // An orphan doesn't show where it came from. So if there `may_be_strangers`, only those that were
-// `seen` under a stage count. After a stall, `origins` has the stage that each process was seen
-// under. The `daemons` no longer count as orphans.
+// `seen` under a stage count. The `daemons` no longer count as orphans.
 pub type Orphans {
   stages: List<ChildId>,
   may_be_strangers: Bool,
   daemon_judge: daemons.Judge,
   daemons: Set<Int> = Set(),
   seen: Set<Id> = Set(),
-  origins: Map<Id, Int> = Map(),
+  origins: Origins = Origins.new(),
 }
 
 // If the system can't do this, there are just no orphans.
@@ -37,7 +37,7 @@ pub fn Orphans.adopt(stages: [ChildId], pipes: Set<OpenFile>) -> Orphans {
   may_be_strangers = not is_childless or Process.pid() == 1
   var orphans = Orphans { stages, may_be_strangers, daemon_judge: daemons.Judge.new(pipes) }
   _ = orphans.survey()
-  if Journal.has_stalled() { orphans.note_departures() }
+  orphans.note_departures()
   orphans
 }
 
@@ -53,31 +53,6 @@ pub fn Orphans.survey(edit self) -> List<Int> {
   }
 
   own
-}
-
-// Tells the journal which stages have ended, along with every orphan that may be theirs.
-fn Orphans.note_departures(edit self) {
-  have_ended = @stages.map(stage => Exec.has_ended(stage))
-  for index in 0..@stages.size { @note_origin(Exec.pid(@stages[index]), index) }
-
-  var with_orphans = Set<Int>(), are_all_known = true
-  for pid in @survey() {
-    if processes.own_child(pid) is some(orphan) and @origins.get(orphan.id) is some(stage) {
-      with_orphans.add(stage)
-      @note_origin(pid, stage)
-    } else {
-      are_all_known = false
-    }
-  }
-
-  for stage, has_ended in have_ended {
-    if has_ended and are_all_known and not with_orphans.has(stage) { Journal.note_left(stage) }
-  }
-}
-
-fn Orphans.note_origin(edit self, child: Int, stage: Int) {
-  top = processes.own_child(child) else return
-  for process in processes.with_descendants(top) { @origins[process.id] = stage }
 }
 
 // Only an orphan that passed for cleanup can be a daemon. That's one that's recent, and hasn't been
@@ -100,7 +75,7 @@ pub fn Orphans.see_out(edit self, request: Request) {
   var handled = Set<Int>(), was_done = false
   settled_at = Clock.monotonic() + settling_time
   while tasks.sleep(orphan_poll) is :woke {
-    if Journal.has_stalled() { @note_departures() }
+    @note_departures()
 
     // This is asked first, so that the list has the orphans of every stage that counts as ended.
     have_ended = @stages.all(stage => Exec.has_ended(stage))
@@ -135,14 +110,28 @@ pub fn Orphans.see_out(edit self, request: Request) {
     was_done = is_done
   }
 
-  if not Journal.has_stalled() { return }
-  for stage in 0..@stages.size { Journal.note_left(stage) }
-
-  // An orphan can only be missed among strangers, or if a signal to the group came before `adopt`.
-  if not @may_be_strangers and Journal.interruption() is none { Journal.note_cleanup_over() }
+  @note_all_left()
 }
 
 fn is_running_outside_group(id: Id, request: Request) -> Bool {
   process = processes.look_up(id.pid) else return false
   process.id == id and process.state is not :ended and process.group != request.runner_group
+}
+
+// After a stall, the links need to know which stages have left.
+fn Orphans.note_departures(edit self) {
+  if not Journal.has_stalled() { return }
+
+  have_ended = @stages.map(stage => Exec.has_ended(stage))
+  @origins.trace(@stages)
+  pids = @survey()
+  @origins.note_departures(have_ended, pids)
+}
+
+fn Orphans.note_all_left(self) {
+  if not Journal.has_stalled() { return }
+  for stage in 0..@stages.size { Departures.note_left(stage) }
+
+  // An orphan can only be missed among strangers, or if a signal to the group came before `adopt`.
+  if not @may_be_strangers and Journal.interruption() is none { Departures.note_cleanup_over() }
 }

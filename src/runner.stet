@@ -8,6 +8,7 @@ import unix { Process }
 import ./allowance { Allowance }
 import ./backlog { Backlog }
 import ./census { Census }
+import ./departures { Departures }
 import ./error_stream { ErrorStream, Messages }
 import ./interruption
 import ./journal { Journal, Recorder, record }
@@ -49,7 +50,8 @@ pub fn run_pipeline(
       Traffic = Meter.new(commands.size - 1),
       Backlog = backlog.Unheard.new(),
       Census = census.Findings.new(),
-      Told = told.Register.new() {
+      Told = told.Register.new(),
+      Departures = departures.Board.new() {
     // `listen` comes first, so that it runs in main's task.
     (_, (links, errors)) =
       tasks.all(interruption.listen, () => run_stages(commands, is_quiet, stall_limit, allowances))
