@@ -1,4 +1,5 @@
-// The timeline of a run in progress, which all the tasks that watch it add to.
+// The timeline of a run in progress, which all the tasks that watch it add to, and the phase that
+// the run has reached.
 import tasks
 import unix { SignalKind }
 import ./timeline { Entry, Event, StageEvent }
@@ -13,20 +14,18 @@ pub shared port Journal = Recorder {
   interruption,
   has_stalled,
   must_stop,
-  note_undecided,
-  undecided,
   enter,
   phase,
 }
 
-// Woken when the run is interrupted, when its phase changes, and when messages are set aside.
+// Woken when the run is interrupted, and when its phase changes. `Backlog` wakes it too when it has
+// new messages, since a stage's watcher has to notice both those and the end of the run.
 pub const changed = tasks.Notify.new()
 
 pub type Recorder {
   began: MonotonicTime,
   recorded: List<Entry> = [],
   current_phase: Phase = :preparing,
-  undecided_orphans: Set<Int> = Set(),
 }
 
 // A run is `stopping` once its stages have been told to stop, after an interruption or a stall.
@@ -72,14 +71,6 @@ pub fn Recorder.has_stalled(self) -> Bool { timeline.find_stall(@recorded) is no
 
 pub fn Recorder.must_stop(self) -> Bool { @interruption() is not none or @has_stalled() }
 
-// Notes which orphans are now being given time to let go of the run's pipes, by their process IDs.
-pub fn Recorder.note_undecided(edit self, take pids: Set<Int>) {
-  if pids != @undecided_orphans { changed.wake_all() }
-  @undecided_orphans = pids
-}
-
-pub fn Recorder.undecided(self) -> Set<Int> { @undecided_orphans }
-
 pub fn Recorder.enter(edit self, phase: Phase) {
   @current_phase = phase
   changed.wake_all()
@@ -99,12 +90,6 @@ pub fn await_interruption(limit: Duration) {
 
 // Waits until the run has been interrupted or has stalled, or the task is canceled.
 pub fn await_reason_to_stop() { _ = changed.wait_until(forever, () => Journal.must_stop()) }
-
-// Waits until each orphan that's undecided now has been told to stop, or needn't be.
-pub fn await_undecided_orphans() {
-  pids = Journal.undecided()
-  _ = changed.wait_until(forever, () => not Journal.undecided().has_any(pids))
-}
 
 pub fn record(stage: Int, event: StageEvent) {
   claim Journal.add.calls.size == 1

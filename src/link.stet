@@ -7,6 +7,7 @@ import net { ConnId, Net }
 import tasks
 import ./abandonment
 import ./census { Census }
+import ./daemons
 import ./departures
 import ./error_stream
 import ./journal { Journal, record }
@@ -185,7 +186,7 @@ fn Link.pass_on_end(self) {
   if Journal.must_stop() {
     journal.await_phase(:stopping)
     _ = tasks.sleep(250ms)  // A recent command is only signaled once its parent has ended.
-    journal.await_undecided_orphans()
+    daemons.await_decisions()
   }
 
   is_reader_there = Net.peek(@sink) is :quiet
@@ -204,7 +205,7 @@ fn Link.abandon(self) {
     () => { _ = departures.await_any([@writer]) },
   )
 
-  journal.await_undecided_orphans()
+  daemons.await_decisions()
   record(@writer, :link_abandoned)
 }
 

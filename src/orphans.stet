@@ -2,7 +2,7 @@
 import exec { ChildId, Exec }
 import tasks
 import unix { Process }
-import ./daemons { Fate }
+import ./daemons { Fate, Undecided }
 import ./departures { Departures, Origins }
 import ./journal { Journal }
 import ./processes { Id, OpenFile }
@@ -17,13 +17,13 @@ const orphan_poll = 20ms
 const settling_time = 250ms
 
 // An orphan doesn't show where it came from. So if there `may_be_strangers`, only those that were
-// `seen` under a stage count. The `daemons` no longer count as orphans.
+// `seen` under a stage count. The runner never reaps an orphan, so `fates` can go by process ID.
 pub type Orphans {
   stages: List<ChildId>,
   may_be_strangers: Bool,
   daemon_judge: daemons.Judge,
-  daemons: Set<Int> = Set(),
   seen: Set<Id> = Set(),
+  fates: Map<Int, Fate> = Map(),
   origins: Origins = Origins.new(),
 }
 
@@ -41,10 +41,11 @@ pub fn Orphans.adopt(stages: [ChildId], pipes: Set<OpenFile>) -> Orphans {
   orphans
 }
 
-// Returns the process IDs of the running orphans, and notes what's under them and the stages.
+// Returns the process IDs of the running orphans, apart from daemons, and notes what's under them
+// and the stages.
 pub fn Orphans.survey(edit self) -> List<Int> {
   :ok(adopted) = Exec.adopted() else return []
-  children = adopted.filter(pid => not @daemons.has(pid))
+  children = adopted.filter(pid => not @has_fate(pid, :daemon))
   if not @may_be_strangers { return children }
 
   own = children.filter(pid => processes.own_child(pid) is some(child) and @seen.has(child.id))
@@ -53,6 +54,46 @@ pub fn Orphans.survey(edit self) -> List<Int> {
   }
 
   own
+}
+
+// Waits for the stages and their orphans, and signals each orphan that hasn't been told. It does
+// neither for a daemon.
+pub fn Orphans.see_out(edit self, request: Request) {
+  @seen.extend(Told.all())
+  settled_at = Clock.monotonic() + settling_time
+  var was_done = false
+  while tasks.sleep(orphan_poll) is :woke {
+    @note_departures()
+
+    // This is asked first, so that the list has the orphans of every stage that counts as ended.
+    have_ended = @stages.all(stage => Exec.has_ended(stage))
+    pids = @survey()
+    now = Clock.monotonic()
+    @deal_with(pids, request, now)
+
+    has_settled = Told.still_running().is_empty() or now >= settled_at
+    is_done = have_ended and not @must_wait_for(pids, request) and has_settled
+
+    // What looked like a daemon may only have been ending, and have left orphans since the survey.
+    if is_done and (was_done or not @fates.any((_, fate) => fate is :daemon)) { break }
+    was_done = is_done
+  }
+
+  @note_all_left()
+}
+
+// Judges each orphan that's new or undecided, and tells those that were left running to stop.
+fn Orphans.deal_with(edit self, pids: [Int], request: Request, now: MonotonicTime) {
+  open_cases = pids.filter(pid => not @has_fate(pid, :left_running))
+  for pid in open_cases { @fates[pid] = @judge(pid, request, now) }
+
+  left_running = open_cases.filter(pid => @has_fate(pid, :left_running))
+  ids = left_running.filter_map(pid => processes.own_child(pid)?.id)
+  untold = Set.of(ids.filter(id => not Told.has(id)))
+  told.tell(request, untold, left_running.map(pid => OwnChild.orphan(pid)))
+
+  // This comes last, since a link that's waiting for one of them may then close.
+  Undecided.set(Set.of(open_cases.filter(pid => @has_fate(pid, :undecided))))
 }
 
 // Only an orphan that passed for cleanup can be a daemon. That's one that's recent, and hasn't been
@@ -68,49 +109,15 @@ fn Orphans.judge(edit self, pid: Int, request: Request, now: MonotonicTime) -> F
   if is_blind or Told.has_pid(pid) { :left_running } else { :daemon }
 }
 
-// Waits for the stages and their orphans, and signals each orphan that hasn't been told. It does
-// neither for a daemon.
-pub fn Orphans.see_out(edit self, request: Request) {
-  @seen.extend(Told.all())
-  var handled = Set<Int>(), was_done = false
-  settled_at = Clock.monotonic() + settling_time
-  while tasks.sleep(orphan_poll) is :woke {
-    @note_departures()
+fn Orphans.has_fate(self, pid: Int, fate: Fate) -> Bool { @fates.get(pid) == fate }
 
-    // This is asked first, so that the list has the orphans of every stage that counts as ended.
-    have_ended = @stages.all(stage => Exec.has_ended(stage))
-    pids = @survey()
-    now = Clock.monotonic()
-    var new = List<Int>(), undecided = Set<Int>()
-    for pid in pids.filter(pid => not handled.has(pid)) {
-      match @judge(pid, request, now) {
-        :daemon => @daemons.add(pid)
-        :undecided => undecided.add(pid)
-        :left_running => new.push(pid)
-      }
-    }
+// Whether the run has to go on, given the `pids` that have just been dealt with.
+fn Orphans.must_wait_for(self, pids: [Int], request: Request) -> Bool {
+  if request.arrival is not :keyboard { return pids.any(pid => not @has_fate(pid, :daemon)) }
 
-    handled.extend(new)
-    untold = new.filter_map(pid => processes.own_child(pid)?.id).filter(id => not Told.has(id))
-    told.tell(request, Set.of(untold), new.map(pid => OwnChild.orphan(pid)))
-    Journal.note_undecided(undecided)
-
-    // A background command ignores the keyboard's signals, so one in the group may never end.
-    are_any_left = if request.arrival is :keyboard {
-      not undecided.is_empty() or Told.all().any(id => is_running_outside_group(id, request))
-    } else {
-      pids.any(pid => not @daemons.has(pid))
-    }
-
-    has_settled = Told.still_running().is_empty() or now >= settled_at
-    is_done = have_ended and not are_any_left and has_settled
-
-    // What looked like a daemon may only have been ending, and have left orphans since the survey.
-    if is_done and (was_done or @daemons.is_empty()) { break }
-    was_done = is_done
-  }
-
-  @note_all_left()
+  // A background command ignores the keyboard's signals, so one in the group may never end.
+  pids.any(pid => @has_fate(pid, :undecided))
+    or Told.all().any(id => is_running_outside_group(id, request))
 }
 
 fn is_running_outside_group(id: Id, request: Request) -> Bool {

@@ -8,6 +8,7 @@ import unix { Process }
 import ./allowance { Allowance }
 import ./backlog { Backlog }
 import ./census { Census }
+import ./daemons { Undecided }
 import ./departures { Departures }
 import ./error_stream { ErrorStream, Messages }
 import ./interruption
@@ -51,6 +52,7 @@ pub fn run_pipeline(
       Backlog = backlog.Unheard.new(),
       Census = census.Findings.new(),
       Told = told.Register.new(),
+      Undecided = daemons.Pending.new(),
       Departures = departures.Board.new() {
     // `listen` comes first, so that it runs in main's task.
     (_, (links, errors)) =
