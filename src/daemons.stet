@@ -5,7 +5,7 @@ import ./processes { Snapshot, OpenFile }
 
 // Many a service only closes its streams after it has left its parent. With the time that it takes
 // to notice an orphan and to look at it again, this has to be from 100 to 250 ms.
-const time_to_let_go = 150ms
+pub const time_to_let_go = 150ms
 
 pub type Fate =
   | daemon        // It's neither signaled nor waited for.

@@ -11,6 +11,7 @@ import ./daemons
 import ./departures
 import ./error_stream
 import ./journal { Journal, record }
+import ./orphans
 import ./tail { Tail }
 import ./timeline { Written, signal_lag }
 import ./traffic { Traffic }
@@ -185,7 +186,7 @@ fn Link.pass_on_end(self) {
   // Let a forwarded signal reach the reader first, or it could commit half of its input.
   if Journal.must_stop() {
     journal.await_phase(:stopping)
-    _ = tasks.sleep(250ms)  // A recent command is only signaled once its parent has ended.
+    _ = tasks.sleep(orphans.time_to_be_told)
     daemons.await_decisions()
   }
 

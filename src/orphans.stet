@@ -12,6 +12,13 @@ import ./told { OwnChild, Told }
 // Linux gives no notice of a new orphan, so they have to be looked for.
 const orphan_poll = 20ms
 
+// A recent command is only told to stop once its parent has ended, so a link holds back an end of
+// input for this long. That covers a poll to notice the orphan, its time to let go, and a poll to
+// judge it again. `settling_time` and abandonment's `time_to_make_room` only happen to be as long.
+pub const time_to_be_told = 250ms
+
+expect orphan_poll + daemons.time_to_let_go + orphan_poll < time_to_be_told
+
 // A signal to the group can orphan a process before the runner can adopt it, so it isn't waited
 // for. But the runner stays this long while it lives, in case it's about to pause itself.
 const settling_time = 250ms
