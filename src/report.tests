@@ -124,7 +124,7 @@ test "any run can be reported" (first: Observed, second: Observed, third: Observ
     == (diagnosis.exit_code(run.stages()) == 0)
 }
 
-// Between them, these lead to every verdict.
+// Between them, and with an interruption, these lead to every verdict of a run that didn't stall.
 const histories: List<List<StageEvent>> = [
   [:ended(:exited(0))],
   [:given_end_of_input, :ended(:exited(0))],
@@ -151,6 +151,29 @@ fn run_with(chosen: [List<StageEvent>], is_interrupted: Bool) -> Run {
     errors: [messages_of("from 1\n"), messages_of("from 2\n"), messages_of("from 3\n")],
     entries,
   }
+}
+
+test "the histories lead to each of those verdicts" {
+  var labels = Set<Text>()
+  for first in histories {
+    for second in histories {
+      for is_interrupted in [false, true] {
+        stages = run_with([first, second, histories[0]], is_interrupted).stages()
+        for verdict in diagnosis.diagnose(stages) { labels.add(label(verdict)) }
+      }
+    }
+  }
+
+  expect labels.keys().sorted() == [
+    "FAILED",
+    "choked on cut-off input",
+    "input cut off",
+    "interrupted",
+    "lost its reader",
+    "ok",
+    "ok, reader left early",
+    "unexplained",
+  ]
 }
 
 test "each cause has its own section, in order, with just its own evidence and consequences" {

@@ -9,8 +9,9 @@ passed() {
   [ "$count" = "$2" ] || fail "expected stage $1 to pass $2 bytes, but the report has $count"
 }
 
-# Sizes around those of a pipe and of the kept tail, and one that needs more than 32 bits.
-for size in 0 1 4095 4096 4097 65535 65536 65537 1000003 4300000000; do
+# Sizes around those of a page (4 KB), of the kept tail (24 KB) and of a pipe (64 KB), and one that
+# needs more than 32 bits.
+for size in 0 1 4095 4096 4097 24575 24576 24577 65535 65536 65537 1000003 4300000000; do
   run 0 --always "head -c $size /dev/zero" 'wc -c'
   prints $size
   passed 1 $size
