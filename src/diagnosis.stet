@@ -159,9 +159,9 @@ pub fn diagnose(stages: [Observed]) -> List<Verdict> {
     if trouble is some(cause) { verdicts[at] = judge_by_input(stage, verdicts[at], cause) }
 
     trouble = match verdicts[at] {
-      :blamed | :stray_broken_pipe | :interrupted | :stalled | :left_input_blocked => at
+      verdict if verdict.is_cause() => at
       :passed_on(cause) | :choked(cause) | :waiting_for_input(cause) => cause
-      :succeeded | :reader_left | :lost_reader(_) | :waiting_for_reader(_) => none
+      else => none
     }
   }
 

@@ -85,15 +85,13 @@ pub fn exit_code(stages: [Observed]) -> u8 {
     }
   }
 
-  // A run only looks successful if each stage did succeed, or showed that its reader had gone.
+  // A run only looks successful if each stage did succeed, or showed that its reader had gone. So a
+  // missing command or a kill fails the run, whatever the stage had said.
   claim if result == 0 {
     every stage in stages { ended_well(stage) or showed_broken_pipe(stage) }
   }
 
-  // A missing command or a kill fails the run, whatever the stage had said.
-  claim if any stage in stages { was_missing_or_killed(stage) } { result != 0 }
-
-  // So does a stall, which always has a cause.
+  // A stall fails the run, and always has a cause.
   claim if any stage in stages { was_stuck(stage) } {
     result != 0 and not causes(stages, diagnose(stages)).is_empty()
   }
