@@ -86,8 +86,7 @@ says 'Unexplained broken pipe: stage 1'
 
 # The runner's own reader may leave early too.
 for last in cat 'python3 -c "while True: print(1)"'; do
-  { code=0; "$PROGRAM" yes "$last" 2> err || code=$?; echo $code > code; } | head -n 1 > out
-  [ "$(cat code)" = 0 ] || fail "$last: exited with $(cat code) when its reader left"
+  run_into 'head -n 1' 0 yes "$last"
 done
 
 # While that reader is there, it doesn't excuse the last stage.

@@ -8,8 +8,7 @@ set -e
 excused() {
   run 0 "$1" 'head -c 1'
   never_says whichstage
-  { code=0; "$PROGRAM" "$1" 2> err || code=$?; echo $code > code; } | head -c 1 > out
-  [ "$(cat code)" = 0 ] || fail "$1: exited with $(cat code) when the runner's reader left"
+  run_into 'head -c 1' 0 "$1"
 }
 
 # Real programs, since it's their wording that matters.
@@ -31,7 +30,7 @@ for phrase in 'Broken pipe' 'broken pipe' ' EPIPE' 'signal 13' SIGPIPE 'status 1
   says 'exited with 3 after losing its reader, stage 2'
 
   # It's said before the cut, or there's no cut.
-  run 3 "$complain; until [ -s err ]; do sleep 0.02; done; echo a; $until_cut; exit 3" 'head -n 1'
+  run 3 "$complain; $until_heard; echo a; $until_cut; exit 3" 'head -n 1'
   run 3 "echo a; $complain; exit 3" cat
 done
 

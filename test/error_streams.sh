@@ -46,5 +46,5 @@ prints a
 says 'Likely culprit: stage 1'
 
 # A stage that fails for a reason of its own is blamed, whatever it said before its reader left.
-retry='echo "database: Broken pipe, retrying" >&2; until [ -s err ]; do sleep 0.02; done'
+retry="echo 'database: Broken pipe, retrying' >&2; $until_heard"
 run 3 "$retry; echo a; $until_cut; exit 3" 'head -n 1'

@@ -7,14 +7,31 @@ fail() {
   exit 1
 }
 
-# run CODE ARGUMENT... runs the program, saves what it prints in out and err, and checks its exit
-# code. A run that hangs is killed.
+# launch ARGUMENT... runs the program, and saves its exit code in a file, since a pipe would lose it.
+# A run that hangs is killed.
+launch() {
+  code=0
+  timeout -s KILL 50 "$PROGRAM" "$@" || code=$?
+  echo $code > code
+}
+
+# exited CODE DESCRIPTION checks the latest run's exit code.
+exited() { [ "$(cat code)" = "$1" ] || fail "$2: expected exit code $1, but got $(cat code)"; }
+
+# run CODE ARGUMENT... runs the program, saves what it prints in out and err, and checks its exit code.
 run() {
   expected_code=$1
   shift
-  code=0
-  timeout -s KILL 50 "$PROGRAM" "$@" > out 2> err || code=$?
-  [ "$code" = "$expected_code" ] || fail "$*: expected exit code $expected_code, but got $code"
+  launch "$@" > out 2> err
+  exited "$expected_code" "$*"
+}
+
+# run_into READER CODE ARGUMENT... is like run, but the output goes through the command READER.
+run_into() {
+  reader=$1 expected_code=$2
+  shift 2
+  launch "$@" 2> err | $reader > out
+  exited "$expected_code" "$*"
 }
 
 prints() { [ "$(cat out)" = "$1" ] || fail "expected the output '$1', but got '$(cat out)'"; }
