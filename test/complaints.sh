@@ -4,6 +4,31 @@
 set -e
 . "$(dirname "$0")/helpers.sh"
 
+# A stage that catches the broken pipe, and says so, hasn't failed the run.
+run 0 'python3 -c "while True: print(1)"' 'head -n 1'
+says BrokenPipeError
+
+# Nor has one whose own command was killed by it, or that words it as curl does.
+run 0 yes 'xargs -n 1 echo' 'head -n 1'
+prints y
+never_says whichstage
+rows="trap '' PIPE; while echo row 2>/dev/null; do sleep 0.2; done"
+run 0 -a "$rows; echo 'curl: (23) Failure writing output to destination' >&2; exit 23" 'head -n 1'
+prints row
+says 'ok, reader left early'
+
+# Such words excuse nothing while the reader is there, and other words never do.
+run 1 -q "echo half; echo 'job: terminated by signal 13' >&2; exit 1" cat
+prints half
+says 'Likely culprit: stage 1'
+run 3 -q "echo a; sleep 1; echo 'disk full' >&2; exit 3" 'head -n 1'
+prints a
+says 'Likely culprit: stage 1'
+
+# A stage that fails for a reason of its own is blamed, whatever it said before its reader left.
+retry="echo 'database: Broken pipe, retrying' >&2; $until_heard"
+run 3 "$retry; echo a; $until_cut; exit 3" 'head -n 1'
+
 # excused WRITER tries it in front of another stage, and in front of the runner's own reader.
 excused() {
   run 0 "$1" 'head -c 1'
