@@ -3,13 +3,10 @@
 import os
 import shlex
 import signal
-import sys
 import time
 from pathlib import Path
 
-from signal_helpers import report_of, start, wait_for
-
-READY = "sh -c 'echo > ready; exec sleep 30'"
+from signal_helpers import PYTHON, READY, held_paused, report_of, start, wait_for
 
 
 # The runner is kept stopped until the file `done` shows that the group has acted on the signal.
@@ -17,11 +14,9 @@ def signal_group(number, stages, done):
     runner = start(*stages)
     wait_for("ready")
     time.sleep(0.2)  # Now nothing is new enough to pass for cleanup.
-    runner.send_signal(signal.SIGSTOP)
-    os.waitpid(runner.pid, os.WUNTRACED)
-    os.killpg(runner.pid, number)
-    wait_for(done)
-    runner.send_signal(signal.SIGCONT)
+    with held_paused(runner.pid):
+        os.killpg(runner.pid, number)
+        wait_for(done)
     return report_of(runner, -number)
 
 
@@ -46,7 +41,7 @@ finally:
 """)
 
 NAMES = "TERM HUP INT QUIT"
-CLEANERS = [f"exec {shlex.quote(sys.executable)} -IS tidy.py"] + [
+CLEANERS = [f"exec {PYTHON} tidy.py"] + [
     f"trap {shlex.quote(cleanup)} {NAMES}; {READY}"
     for cleanup in [
         f"trap - {NAMES}; {TIDY}; exit 1",
@@ -104,7 +99,7 @@ for stop, number in [
 
 # A program ignores SIGINT and SIGQUIT while it's in system(), and no longer by the time that the runner
 # looks. It hasn't had the signal, so it's still told to stop.
-CALLER = f"exec {shlex.quote(sys.executable)} -IS -c " + shlex.quote(
+CALLER = f"exec {PYTHON} -c " + shlex.quote(
     f"import os, time; os.system({READY!r}); print(file=open('returned', 'w'), flush=True); time.sleep(5)")
 for number in signal.SIGINT, signal.SIGQUIT:
     report = signal_group(number, [CALLER], "returned")

@@ -4,13 +4,11 @@ import os
 import pty
 import shlex
 import signal
-import sys
 import time
 
-from signal_helpers import PROGRAM, is_running, wait_for
+from signal_helpers import IDLE, PROGRAM, PYTHON, held_paused, is_running, wait_for
 
 KEYS = {signal.SIGINT: b"\x03", signal.SIGQUIT: b"\x1c"}
-IDLE = "for i in $(seq 1000); do sleep 0.02; done"
 
 
 # If the runner `is_late`, it's kept stopped until the rest of its group has acted on the key.
@@ -22,14 +20,13 @@ def press(number, *stages, is_late=False):
         os.execv(PROGRAM, [PROGRAM, *stages])
     wait_for("ready")
     time.sleep(0.25)  # Now nothing is new enough to pass for cleanup.
-    if is_late:
-        os.kill(runner, signal.SIGSTOP)
-        os.waitpid(runner, os.WUNTRACED)
     began = time.monotonic()
-    os.write(terminal, KEYS[number])
     if is_late:
-        time.sleep(0.02)
-        os.kill(runner, signal.SIGCONT)
+        with held_paused(runner):
+            os.write(terminal, KEYS[number])
+            time.sleep(0.02)
+    else:
+        os.write(terminal, KEYS[number])
     assert os.waitstatus_to_exitcode(os.waitpid(runner, 0)[1]) == -number, stages
     assert time.monotonic() - began < 15, stages
     os.close(terminal)
@@ -41,7 +38,7 @@ with open("load.sh", "w") as file:
                "sh -c 'echo > ready; cat; echo > committed'\n")
 
 LOAD = "timeout 30 sh load.sh"
-FRAIL = f"exec {shlex.quote(sys.executable)} -IS -c " + shlex.quote(
+FRAIL = f"exec {PYTHON} -c " + shlex.quote(
     "import signal, subprocess, sys; signal.signal(2, signal.SIG_DFL); subprocess.run(sys.argv[1:])")
 for number in KEYS:
     for is_late in False, True:

@@ -1,34 +1,16 @@
 #!/usr/bin/env python3
 """However a run is stopped, a parent that then pauses itself is resumed, and gets to finish."""
 import os
-import shlex
 import signal
-import sys
 import time
 from concurrent.futures import ThreadPoolExecutor
 
-from signal_helpers import report_of, start, wait_for
-
-# Like su, this outlives the signal, and pauses itself when it sees its child pause. The child is in
-# a group of its own, so that it's still there for the runner to pause.
-with open("su.py", "w") as file:
-    file.write("""
-import os, signal, sys, time
-for number in signal.SIGTERM, signal.SIGHUP, signal.SIGINT, signal.SIGQUIT:
-    signal.signal(number, lambda *_: None)
-name, delay, *command = sys.argv[1:]
-child = os.spawnvp(os.P_NOWAIT, command[0], command)
-while os.WIFSTOPPED(os.waitpid(child, os.WUNTRACED)[1]):
-    time.sleep(float(delay))
-    os.kill(os.getpid(), signal.SIGSTOP)
-print(file=open(name, "w"), flush=True)
-""")
-
-CHILD = "setsid sh -c 'echo > ready; exec sleep 30'"
+from signal_helpers import READY, report_of, start, under_su, wait_for
 
 
-def su(delay, command=CHILD, name="finished"):
-    return f"{shlex.quote(sys.executable)} -IS ../su.py {name} {delay} {command}"
+# The child is in a group of its own, so that it's still there for the runner to pause.
+def su(delay, command=f"setsid {READY}", name="finished"):
+    return under_su(command, outlives="TERM,HUP,INT,QUIT", delay=delay, finished=name)
 
 
 # These differ in when the parent pauses, and in what keeps the run waiting for it.

@@ -4,13 +4,10 @@ import os
 import random
 import shlex
 import signal
-import sys
 import time
 from concurrent.futures import ThreadPoolExecutor
 
-from signal_helpers import report_of, start, wait_for
-
-PYTHON = f"{shlex.quote(sys.executable)} -IS"
+from signal_helpers import PYTHON, held_paused, report_of, start, under_su, wait_for
 
 # This keeps the signal pending, so that it can tell exactly which came first. When it's ready, it
 # gives its group, and the signals that it doesn't ignore.
@@ -27,17 +24,6 @@ fate = [] if stops & signal.sigpending() else ["committed"]
 time.sleep(0.05)
 fate += [number.name for number in signal.sigpending()]
 print(*fate, file=open("fate", "w"), flush=True)
-""")
-
-# Like su, this outlives the signal, and stops itself whenever it sees its child stop.
-with open("su.py", "w") as file:
-    file.write("""
-import os, signal, sys
-for number in signal.SIGTERM, signal.SIGHUP:
-    signal.signal(number, lambda *_: None)
-child = os.spawnvp(os.P_NOWAIT, sys.argv[1], sys.argv[1:])
-while os.WIFSTOPPED(os.waitpid(child, os.WUNTRACED)[1]):
-    os.kill(os.getpid(), signal.SIGSTOP)
 """)
 
 LOADER = f"{PYTHON} ../loader.py"
@@ -71,7 +57,7 @@ PARENTS = {
     "group": lambda command: f"{PYTHON} -c " + shlex.quote(
         "import os, subprocess, sys; os.getpid() == os.getpgrp() or os.setpgrp();"
         " subprocess.run(sys.argv[1:])") + f" {command}",
-    "like su": lambda command: f"{PYTHON} ../su.py {command}",
+    "like su": lambda command: under_su(command, outlives="TERM,HUP"),
     "thread": lambda command: f"{PYTHON} -c " + shlex.quote(
         "import subprocess, sys, threading;"
         "threading.Thread(target=subprocess.run, args=[sys.argv[1:]]).start()") + f" {command}",
@@ -98,11 +84,9 @@ WRITERS = {
 
 # The runner then learns of the signal and of the writer's end at the same moment.
 def kill_group_while_stopped(runner, number):
-    os.kill(runner, signal.SIGSTOP)
-    os.waitpid(runner, os.WUNTRACED)
-    os.killpg(runner, number)
-    time.sleep(0.02)
-    os.kill(runner, signal.SIGCONT)
+    with held_paused(runner):
+        os.killpg(runner, number)
+        time.sleep(0.02)
 
 
 # The first stage keeps the run moving until the others are ready.

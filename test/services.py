@@ -4,13 +4,10 @@ import ctypes
 import os
 import shlex
 import signal
-import sys
 import time
 from concurrent.futures import ThreadPoolExecutor
 
-from signal_helpers import is_running, report_of, start, wait_for
-
-PYTHON = f"{shlex.quote(sys.executable)} -IS"
+from signal_helpers import PYTHON, READY, is_running, report_of, start, wait_for
 
 # Even root can't see what a process holds without CAP_SYS_PTRACE, once that process has asked for it.
 ctypes.CDLL(None).prctl(24, 19, 0, 0, 0)  # PR_CAPBSET_DROP
@@ -104,7 +101,7 @@ def stop(folder, send, number, cleanup):
     os.mkdir(folder)
     names = "TERM HUP INT"
     stage = (f"cd {folder}; trap {shlex.quote(f'trap : {names}; {cleanup} exit 1')} {names};"
-             " sh -c 'echo > ready; exec sleep 30'")
+             f" {READY}")
     ticker = f"until [ -e {folder}/quiet ]; do sleep 0.02; echo; done; sleep 30"
     options = ["--stall", "0.5"] if send == "stall" else []
     runner = start(*options, ticker if options else "sleep 30", stage, "cat")
@@ -141,7 +138,7 @@ os.mkfifo("loader/writing")
 cleanup = f"exec 3<&0; {SERVICE} await_end_of_input <&3 & cat writing; sleep 0.12; exit 1"
 runner = start(
     f"cd loader; trap {shlex.quote(f'{UNTIL_BEGUN}; exec 3> writing; sleep 0.1; exit 1')} TERM; sleep 30",
-    f"cd loader; trap {shlex.quote(cleanup)} TERM; sh -c 'echo > ready; exec sleep 30'")
+    f"cd loader; trap {shlex.quote(cleanup)} TERM; {READY}")
 wait_for("loader/ready")
 time.sleep(0.2)
 runner.terminate()

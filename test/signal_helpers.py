@@ -1,12 +1,29 @@
 """Shared by the scripts here that signal the runner."""
 import os
 import resource
+import shlex
 import signal
 import subprocess
+import sys
 import time
+from contextlib import contextmanager
 
 PROGRAM = os.environ["PROGRAM"]
 resource.setrlimit(resource.RLIMIT_CORE, (0, 0))  # SIGQUIT would dump core.
+
+# These are commands for stages. A shell runs its traps between IDLE's short sleeps.
+PYTHON = f"{shlex.quote(sys.executable)} -IS"
+IDLE = "for i in $(seq 1000); do sleep 0.02; done"
+READY = "sh -c 'echo > ready; exec sleep 30'"
+
+
+def until_file(name):
+    return f"for i in $(seq 1000); do [ -e {name} ] && break; sleep 0.02; done"
+
+
+def under_su(command, outlives, delay=0, finished=os.devnull):
+    script = os.path.join(os.path.dirname(os.path.abspath(__file__)), "su.py")
+    return f"{PYTHON} {shlex.quote(script)} {outlives} {delay} {finished} {command}"
 
 
 def wait_for(name):
@@ -28,6 +45,15 @@ def start(*stages, ignoring=None, under=()):
     return subprocess.Popen(
         [*under, PROGRAM, *stages], stdin=subprocess.DEVNULL, stdout=subprocess.DEVNULL,
         stderr=subprocess.PIPE, text=True, start_new_session=True, preexec_fn=set_signals)
+
+
+@contextmanager
+def held_paused(runner_pid):
+    """Keeps the runner from noticing what happens inside the block until that has ended."""
+    os.kill(runner_pid, signal.SIGSTOP)
+    os.waitpid(runner_pid, os.WUNTRACED)
+    yield
+    os.kill(runner_pid, signal.SIGCONT)
 
 
 def report_of(runner, expected_status):

@@ -6,7 +6,7 @@ import signal
 import subprocess
 import time
 
-from signal_helpers import PROGRAM, is_running, report_of, start, wait_for
+from signal_helpers import IDLE, PROGRAM, held_paused, is_running, report_of, start, wait_for
 
 # A command that runs under the stage's shell, and not in its place.
 SLEEPER = "sh -c 'echo $$ > pid; exec sleep 30'; true"
@@ -36,7 +36,7 @@ for _ in range(30):
 
 # A command gets the time to clean up, and the run doesn't pass for a success.
 runner = start("sh -c 'trap \"sleep 0.3; echo tidied >&2; exit 0\" TERM; echo > ready;"
-               " while :; do sleep 0.02; done'; true")
+               f" {IDLE}'; true")
 wait_for("ready")
 runner.terminate()
 assert "| tidied" in report_of(runner, -signal.SIGTERM)
@@ -44,18 +44,16 @@ assert "| tidied" in report_of(runner, -signal.SIGTERM)
 # So does one that was signaled with the whole group, as by `timeout` or `systemctl stop`. The runner is
 # stopped meanwhile, so that the stages' shells are sure to die before it can adopt their commands.
 TIDY = ("sh -c 'trap \"sleep 0.3; echo tidying >&2; echo > tidied; exit 1\" TERM HUP; echo $PPID > pid;"
-        " for i in $(seq 1000); do sleep 0.02; done'; true")
+        f" {IDLE}'; true")
 
 
 def check_cleanup(number, *stages):
     runner = start(*stages)
     shell = int(wait_for("pid"))
-    runner.send_signal(signal.SIGSTOP)
-    os.waitpid(runner.pid, os.WUNTRACED)
-    os.killpg(runner.pid, number)
-    while is_running(shell):
-        time.sleep(0.005)
-    runner.send_signal(signal.SIGCONT)
+    with held_paused(runner.pid):
+        os.killpg(runner.pid, number)
+        while is_running(shell):
+            time.sleep(0.005)
     assert "| tidying" in report_of(runner, -number), (number, stages)
     wait_for("tidied")
 
@@ -77,7 +75,7 @@ os.kill(pid, signal.SIGKILL)
 # the runner ends by the signal that it got.
 for number in signal.SIGTERM, signal.SIGHUP, signal.SIGINT, signal.SIGQUIT:
     traps = "".join(f"trap 'echo {name} > got; exit 0' {name}; " for name in ("TERM", "HUP"))
-    runner = start(traps + "echo > ready; for i in $(seq 1000); do sleep 0.02; done")
+    runner = start(f"{traps}echo > ready; {IDLE}")
     wait_for("ready")
     runner.send_signal(number)
     report = report_of(runner, -number)
@@ -88,7 +86,7 @@ for number in signal.SIGTERM, signal.SIGHUP, signal.SIGINT, signal.SIGQUIT:
 # ends the runner with no report, and the stage's shell is killed. A SIGINT that came within 200 ms
 # of the first would count as a copy of it.
 for number, pause in (signal.SIGINT, 0.5), (signal.SIGTERM, 5.5):
-    runner = start("trap 'echo > asked' TERM; echo $$ > pid; for i in $(seq 400); do sleep 0.1; done")
+    runner = start(f"trap 'echo > asked' TERM; echo $$ > pid; {IDLE}")
     pid = int(wait_for("pid"))
     runner.send_signal(number)
     wait_for("asked")

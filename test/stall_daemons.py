@@ -5,9 +5,7 @@ import shlex
 import signal
 import time
 
-from signal_helpers import is_running, report_of, start, wait_for
-
-IDLE = "for i in $(seq 1000); do sleep 0.05; done"
+from signal_helpers import IDLE, is_running, report_of, start, wait_for
 
 
 # The daemon holds all three of its stage's streams.

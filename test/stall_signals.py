@@ -4,7 +4,7 @@ import os
 import signal
 import time
 
-from signal_helpers import is_running, report_of, start, wait_for
+from signal_helpers import is_running, report_of, start, until_file, wait_for
 
 # An interruption cancels the limit, however long the cleanup is quiet.
 runner = start("-q", "--stall", "1.5", "sleep 0.5; kill -TERM $PPID; sleep 20",
@@ -15,8 +15,7 @@ assert "stalled" not in report.lower(), report
 
 # One that comes after the stall only changes how the runner ends.
 for number in signal.SIGTERM, signal.SIGHUP, signal.SIGINT, signal.SIGQUIT:
-    tidy = ("trap - TERM; echo > tidying; for i in $(seq 1000); do [ -e sent ] && break; sleep 0.02; done;"
-            " sleep 0.3 && rm sent")
+    tidy = f"trap - TERM; echo > tidying; {until_file('sent')}; sleep 0.3 && rm sent"
     runner = start("-q", "--stall", "0.5", f"trap '{tidy}' TERM; sleep 20", "cat")
     wait_for("tidying")
     runner.send_signal(number)

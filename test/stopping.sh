@@ -93,17 +93,10 @@ for name in INT QUIT; do
 done
 
 # A parent pauses itself a little after it sees its child pause, like su on a busy machine.
-cat > parent.py << 'END'
-import os, signal, time
-signal.signal(signal.SIGTERM, lambda *_: None)
-child = os.spawnlp(os.P_NOWAIT, "sleep", "sleep", "20")
-while os.WIFSTOPPED(os.waitpid(child, os.WUNTRACED)[1]):
-    time.sleep(0.01)
-    os.kill(os.getpid(), signal.SIGSTOP)
-END
-run 124 -q --stall 1 'python3 parent.py'
+su="python3 '$(dirname "$0")/su.py' TERM 0.01 /dev/null sleep 20"
+run 124 -q --stall 1 "$su"
 says 'the pipeline stalled at stage 1.'
-run 143 -q 'sleep 1; kill -TERM $PPID' 'python3 parent.py'
+run 143 -q 'sleep 1; kill -TERM $PPID' "$su"
 says 'interrupted by SIGTERM'
 
 # A service that cleanup restarts is neither killed nor waited for, after a stall or a signal.
