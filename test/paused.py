@@ -2,10 +2,9 @@
 """However a run is stopped, a parent that then pauses itself is resumed, and gets to finish."""
 import os
 import signal
-import time
-from concurrent.futures import ThreadPoolExecutor
 
-from signal_helpers import READY, report_of, start, under_su, wait_for
+from signal_helpers import READY, under_su, wait_for
+from stop_helpers import Run, Signal, Stall, check_all
 
 
 # The child is in a group of its own, so that it's still there for the runner to pause.
@@ -24,27 +23,16 @@ PIPELINES = [
     [f"timeout 30 {su(0.05)}; true"],
 ]
 
-STOPS = [("stall", None), (os.kill, signal.SIGTERM), (os.kill, signal.SIGINT)] + [
-    (os.killpg, number) for number in (signal.SIGTERM, signal.SIGHUP, signal.SIGINT, signal.SIGQUIT)]
+WAYS = [Stall(0.5), Signal(os.kill, signal.SIGTERM), Signal(os.kill, signal.SIGINT)] + [
+    Signal(os.killpg, number) for number in (signal.SIGTERM, signal.SIGHUP, signal.SIGINT, signal.SIGQUIT)]
 
 
-def check(index, case):
-    (send, number), pipeline = case
-    folder = f"case{index}"
-    os.mkdir(folder)
-    stages = [f"cd {folder}; {stage}" for stage in pipeline]
-    ticker = f"until [ -e {folder}/quiet ]; do echo; sleep 0.02; done"
-    runner = start(*(["--stall", "0.5", ticker] if send == "stall" else []), *stages)
-    wait_for(f"{folder}/ready")
-    time.sleep(0.3)  # Now nothing is new enough to pass for cleanup.
-    if send == "stall":
-        open(f"{folder}/quiet", "w").close()
-    else:
-        send(runner.pid, number)
-    report_of(runner, 124 if send == "stall" else -number)
+def check(folder, case):
+    way, pipeline = case
+    run = Run(folder, way, pipeline)
+    run.stop(after=0.3)
+    run.report()
     wait_for(f"{folder}/finished")
 
 
-cases = [(stop, pipeline) for stop in STOPS for pipeline in PIPELINES]
-with ThreadPoolExecutor(4) as pool:
-    list(pool.map(check, range(len(cases)), cases))
+check_all(check, [(way, pipeline) for way in WAYS for pipeline in PIPELINES])

@@ -5,9 +5,9 @@ import random
 import shlex
 import signal
 import time
-from concurrent.futures import ThreadPoolExecutor
 
-from signal_helpers import PYTHON, held_paused, report_of, start, under_su, wait_for
+from signal_helpers import PYTHON, held_paused, under_su, wait_for
+from stop_helpers import Run, Signal, Stall, check_all
 
 # This keeps the signal pending, so that it can tell exactly which came first. When it's ready, it
 # gives its group, and the signals that it doesn't ignore.
@@ -89,28 +89,17 @@ def kill_group_while_stopped(runner, number):
         time.sleep(0.02)
 
 
-# The first stage keeps the run moving until the others are ready.
-def ticker(folder):
-    return f"until [ -e {folder}/quiet ]; do echo; sleep 0.02; done"
-
-
-def check(index, case):
-    send, number, writer, parents = case
-    folder = f"case{index}"
-    os.mkdir(folder)
-    stages = [f"cd {folder}; {stage}" for stage in WRITERS[writer](parents)]
-    runner = start("--events", *(["--stall", "1", ticker(folder)] if send == "stall" else []), *stages)
-    group, *heeded = map(int, wait_for(f"{folder}/ready").split())
-    time.sleep(0.2)  # Now nothing is new enough to pass for cleanup.
-    if send == "stall":
-        open(f"{folder}/quiet", "w").close()
-    else:
-        send(runner.pid, number)
+def check(folder, case):
+    way, writer, parents = case
+    run = Run(folder, way, WRITERS[writer](parents), options=["--events"])
+    group, *heeded = map(int, run.ready.split())
+    run.stop()
+    number = way.number
     fate = wait_for(f"{folder}/fate")
-    is_passed_on_as_term = number in KEYS and (group != runner.pid or number not in heeded)
+    is_passed_on_as_term = number in KEYS and (group != run.runner.pid or number not in heeded)
     assert fate == ("SIGTERM\n" if is_passed_on_as_term else f"{number.name}\n"), (case, fate)
 
-    report = report_of(runner, 124 if send == "stall" else -number)
+    report = run.report()
     assert "FAILED" not in report and "was stopped" not in report, (case, report)
     for name in os.listdir(folder):
         if name.startswith("trapped"):
@@ -121,36 +110,33 @@ draw = random.Random(1)
 stacks = [[outer, inner] for outer in PARENTS for inner in PARENTS]
 stacks += [draw.choices(list(PARENTS), k=draw.randrange(7)) for _ in range(30)]
 cases = [
-    (os.kill, draw.choice(STOPS), draw.choice(list(WRITERS)), parents)
+    (Signal(os.kill, draw.choice(STOPS)), draw.choice(list(WRITERS)), parents)
     for parents in stacks
 ]
 
 # Linux sends SIGHUP to a group that loses its last tie to its session while a member is stopped.
-cases += [(os.kill, signal.SIGTERM, "earlier stage", ["session", "shell", "timeout"])] * 5
-cases += [(os.kill, signal.SIGTERM, "earlier stage", ["session", "shell", "group", "shell"])] * 5
+cases += [(Signal(os.kill, signal.SIGTERM), "earlier stage", ["session", "shell", "timeout"])] * 5
+cases += [(Signal(os.kill, signal.SIGTERM), "earlier stage", ["session", "shell", "group", "shell"])] * 5
 
 # A signal to the whole group kills a writer at once, so only a link can keep its reader's input open.
 cases += [
-    (draw.choice([os.killpg, kill_group_while_stopped]), draw.choice(STOPS), "earlier stage", parents)
+    (Signal(draw.choice([os.killpg, kill_group_while_stopped]), draw.choice(STOPS)), "earlier stage", parents)
     for parents in draw.sample(stacks, 40)
 ]
 
 # With no link to wait for, the run could be over before the runner has noticed the signal.
-cases += [(kill_group_while_stopped, signal.SIGTERM, "older sibling", ["timeout"])] * 10
+cases += [(Signal(kill_group_while_stopped, signal.SIGTERM), "older sibling", ["timeout"])] * 10
 
 # A stalled run is stopped in the same way.
-cases += [
-    ("stall", signal.SIGTERM, draw.choice(list(WRITERS)), parents) for parents in draw.sample(stacks, 24)
-]
+cases += [(Stall(1), draw.choice(list(WRITERS)), parents) for parents in draw.sample(stacks, 24)]
 
 # There's no terminal, so SIGINT and SIGQUIT to the group are like the others. A loader that has had
 # one gets nothing more, and any other gets SIGTERM.
 cases += [
-    (send, number, "earlier stage", parents)
+    (Signal(send, number), "earlier stage", parents)
     for number in KEYS
     for parents in [[parent] for parent in PARENTS] + draw.sample(stacks, 15)
     for send in (os.killpg, kill_group_while_stopped)
 ]
 
-with ThreadPoolExecutor(4) as pool:
-    list(pool.map(check, range(len(cases)), cases))
+check_all(check, cases)

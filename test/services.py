@@ -5,9 +5,9 @@ import os
 import shlex
 import signal
 import time
-from concurrent.futures import ThreadPoolExecutor
 
 from signal_helpers import PYTHON, READY, is_running, report_of, start, wait_for
+from stop_helpers import Run, Signal, Stall, check_all
 
 # Even root can't see what a process holds without CAP_SYS_PTRACE, once that process has asked for it.
 ctypes.CDLL(None).prctl(24, 19, 0, 0, 0)  # PR_CAPBSET_DROP
@@ -93,32 +93,18 @@ HOLDERS = [
     ]
 ]
 
-STOPS = [("stall", None), (os.kill, signal.SIGTERM), (os.kill, signal.SIGHUP),
-         (os.killpg, signal.SIGTERM), (os.killpg, signal.SIGINT)]
+WAYS = [Stall(0.5), Signal(os.kill, signal.SIGTERM), Signal(os.kill, signal.SIGHUP),
+        Signal(os.killpg, signal.SIGTERM), Signal(os.killpg, signal.SIGINT)]
 
 
-def stop(folder, send, number, cleanup):
-    os.mkdir(folder)
+def check(folder, case):
+    way, cleanup = case
     names = "TERM HUP INT"
-    stage = (f"cd {folder}; trap {shlex.quote(f'trap : {names}; {cleanup} exit 1')} {names};"
-             f" {READY}")
-    ticker = f"until [ -e {folder}/quiet ]; do sleep 0.02; echo; done; sleep 30"
-    options = ["--stall", "0.5"] if send == "stall" else []
-    runner = start(*options, ticker if options else "sleep 30", stage, "cat")
-    wait_for(f"{folder}/ready")
-    time.sleep(0.2)  # Now nothing is new enough to pass for cleanup.
-    if send == "stall":
-        open(f"{folder}/quiet", "w").close()
-    else:
-        send(runner.pid, number)
-    report_of(runner, 124 if send == "stall" else -number)
-    return int(wait_for(f"{folder}/pid"))
-
-
-def check(index, case):
-    (send, number), cleanup = case
-    folder = f"case{index}"
-    pid = stop(folder, send, number, cleanup)
+    stage = f"trap {shlex.quote(f'trap : {names}; {cleanup} exit 1')} {names}; {READY}"
+    run = Run(folder, way, [stage, "cat"], writer="sleep 30")
+    run.stop()
+    run.report()
+    pid = int(wait_for(f"{folder}/pid"))
     if cleanup in DAEMONS:
         time.sleep(0.1)
         assert is_running(pid) and not os.path.exists(f"{folder}/told"), case
@@ -127,9 +113,7 @@ def check(index, case):
         assert os.path.exists(f"{folder}/told") and not is_running(pid), case
 
 
-cases = [(way, cleanup) for way in STOPS for cleanup in DAEMONS + HOLDERS]
-with ThreadPoolExecutor(4) as pool:
-    list(pool.map(check, range(len(cases)), cases))
+check_all(check, [(way, cleanup) for way in WAYS for cleanup in DAEMONS + HOLDERS])
 
 # A loader's input doesn't end while it's being given time to let go. A link closes 250 ms after its
 # writer has ended, and the loader loses its parent 120 ms into that.
