@@ -141,8 +141,8 @@ them for all. The runner then waits, reports, and ends by the signal.
 
 It leaves two kinds of process alone:
 - **Cleanup** is a command that a trap starts. It isn't signaled while its shell waits for it.
-- **A daemon** is a process whose parent had already ended, along with its children. A service that cleanup
-  starts is one too, if you redirect its streams, as in
+- **A daemon** is a process whose parent had already ended, along with its children. It's neither signaled
+  nor waited for. A service that cleanup starts is one too, if you redirect its streams, as in
   `trap 'server </dev/null >>server.log 2>&1 & exit 1' TERM`.
 
 The stages are sent SIGHUP for a SIGHUP, and SIGTERM for the others. A signal to the runner's whole process
